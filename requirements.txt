@@ -1,0 +1,2 @@
+# The module needs only Python's standard library.
+# files: python/patch_fingerprint.py

@@ -1,0 +1,46 @@
+// The way in to the Python module, python/patch_fingerprint.py. fingerprints.py answers the port.
+import glue
+import tasks
+
+// What the module says about one file.
+pub type Answer =
+  | fingerprint(Text)
+  | no_diff        // It isn't a patch. A cover letter is the usual example.
+  | refused(Text)  // It can't be read in full, for this reason.
+
+pub fn is_fingerprint(text: Str) -> Bool {
+  text.size == 40 and text.bytes.all(byte => byte is '0'..='9' | 'a'..='f')
+}
+
+pub fn Answer.is_well_formed(self) -> Bool {
+  if self is :fingerprint(text) { is_fingerprint(text) } else { true }
+}
+
+pub port Fingerprinter {
+  fingerprint_patch(patch: [u8]) readonly within forever -> ok(Answer) | failed(glue.LibraryError)
+    guarded claim if result is :ok(answer) { answer.is_well_formed() }
+}
+
+pub type ModuleError = raised(Text) | bad_answer | no_answer
+
+pub fn ModuleError.message(self) -> Text {
+  match self {
+    :raised(message) => "the module failed: {message}"
+    :bad_answer => "the module crashed, or returned something that isn't a fingerprint"
+    :no_answer => "the module didn't answer"
+  }
+}
+
+pub fn of_patch(patch: [u8]) -> Answer {
+  // A broken guard is a panic, and so is a crash of the module's process.
+  reply = tasks.isolated(() => Fingerprinter.fingerprint_patch(patch)) catch _ {
+    fail ModuleError.bad_answer
+  }
+
+  match reply {
+    :ok(answer) => answer
+    :failed(error) => fail ModuleError.raised(error.message)
+    :malformed => fail ModuleError.bad_answer
+    :timed_out | :canceled => fail ModuleError.no_answer
+  }
+}

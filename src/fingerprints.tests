@@ -1,0 +1,129 @@
+// These tests call the real Python module, unless they give the port a fake.
+import sim
+
+const names = "--- a/f.c\n+++ b/f.c\n"
+const first_hunk = "@@ -1,2 +1,2 @@\n keep\n-old line\n+new line\n"
+const second_hunk = "@@ -20,0 +21 @@\n+last\n"
+const diff = "{names}{first_hunk}{second_hunk}"
+
+fn fingerprint(patch: [u8]) -> Text {
+  :fingerprint(text) = of_patch(patch) else panic("the patch has no fingerprint")
+  text
+}
+
+fn are_same(a: [u8], b: [u8]) -> Bool { fingerprint(a) == fingerprint(b) }
+
+test "the mail around a diff is ignored" {
+  mail = "From: Ann\nSubject: [PATCH] Mend f\n\n--- Why\n- a list\n---\n f.c | 3 ++-\n\n"
+  git_header = "diff --git a/f.c b/f.c\nindex 1234567..89abcde 100644\n"
+  expect are_same(diff, "{mail}{git_header}{diff}-- \n2.39.5\n\n")
+  expect are_same(diff, diff.replace("\n", "\r\n"))
+  expect are_same(diff, diff.replace("f.c\n", "f.c\t2020-01-01 10:00:00\n"))
+}
+
+test "line numbers, headings and the order of hunks and files are ignored" {
+  expect are_same(diff, diff.replace("-1,2 +1,2 @@", "-71,2 +90,2 @@ int main()"))
+  expect are_same(diff, "{names}{second_hunk}{first_hunk}")
+
+  other = diff.replace("f.c", "g.c")
+  expect are_same(diff + other, other + diff)
+}
+
+test "a run of spaces and tabs counts as one space" {
+  expect are_same(diff, diff.replace(" line", each("\tline", "  line", " \t \tline")))
+  expect not are_same(diff, diff.replace("new line", each("newline", " new line", "new line ")))
+}
+
+test "an empty context line may have lost its space" {
+  expect are_same(diff.replace(" keep", " "), diff.replace(" keep", ""))
+}
+
+test "different edits have different fingerprints" {
+  (part, replacement) = each(
+    ("new line", "new lime"),
+    ("old line", "Old line"),
+    ("new line", "new line\r"),
+    ("keep", "kept"),
+    ("f.c", "g.c"),
+    ("b/f.c", "b/g.c"),
+    ("-old line\n+new line", "-new line\n+old line"),
+    (" keep\n-old line\n+new line", "-old line\n+new line\n keep"),
+    ("-20,0 +21 @@\n+", "-20 +21,0 @@\n-"),
+    (second_hunk, ""),
+    (second_hunk, "{second_hunk}{second_hunk}"),
+    (second_hunk, "{second_hunk}{second_hunk}{second_hunk}"),
+  )
+
+  expect not are_same(diff, diff.replace(part, replacement))
+}
+
+test "it matters which file a hunk is in" {
+  other = names.replace("f.c", "g.c")
+  expect not are_same(
+    "{names}{first_hunk}{other}{second_hunk}",
+    "{names}{second_hunk}{other}{first_hunk}",
+  )
+}
+
+test "two diffs of one file count in their order" {
+  undo = first_hunk.replace("-old line\n+new line", "-new line\n+old line")
+  expect not are_same("{names}{first_hunk}{names}{undo}", "{names}{undo}{names}{first_hunk}")
+}
+
+test "a missing final newline counts, in any language" {
+  hunk = "{names}@@ -1 +1 @@\n"
+  expect not are_same("{hunk}-a\n+a\n", "{hunk}-a\n+a\n\\ No newline\n")
+  expect not are_same("{hunk}-a\n\\ No newline\n+a\n", "{hunk}-a\n+a\n\\ No newline\n")
+  expect are_same("{hunk}-a\n+a\n\\ Kein Zeilenumbruch\n", "{hunk}-a\n+a\n\\ No newline\n")
+}
+
+test "changed lines that look like headers are part of their hunk" {
+  hunk = "{names}@@ -1,2 +1,2 @@\n--- a/x\n+++ b/x\n-- \n"
+  expect not are_same("{hunk}+a\n", "{hunk}+b\n")
+}
+
+test "bytes that aren't UTF-8 count" {
+  start = "{names}@@ -0,0 +1 @@\n+"
+  expect not are_same(concat([start, [0xe8, '\n']]), concat([start, [0xe9, '\n']]))
+}
+
+test "modes and renames count, but the rest of the file doesn't" {
+  mode = "diff --git a/f b/f\nold mode 100644\nnew mode 100755\n"
+  expect not are_same(mode, mode.replace("755", "600"))
+  expect not are_same(mode, mode.replace("/f", "/g"))
+
+  rename = "diff --git a/f b/g\nsimilarity index 90%\nrename from f\nrename to g\n"
+  expect not are_same(rename, rename.replace("rename", "copy"))
+  expect are_same(rename, rename.replace("90%", "95%"))
+}
+
+test "text with no diff has no fingerprint" {
+  expect of_patch(each("", "Subject: [PATCH 0/2] Hello\n\n f.c | 2 +-\n-- \n")) == :no_diff
+}
+
+test "a hunk that doesn't match its header is refused" {
+  expect of_patch(diff.replace("-1,2", each("-1,3", "-1,4")))
+    == :refused("line 7: the hunk doesn't match the counts in its header")
+  expect of_patch(diff.replace("+21", "+x")) == :refused("line 7: expected a hunk's header")
+  expect of_patch(diff.replace("last\n", each("la", "")))
+    == :refused("line 8: the patch is cut short")
+}
+
+type FixedAnswer { text: Text }
+
+FixedAnswer is Fingerprinter {
+  fn fingerprint_patch(self, _patch: [u8]) -> Fingerprinter.fingerprint_patch {
+    :ok(:fingerprint(@text))
+  }
+}
+
+test "40 lowercase hex characters are accepted" {
+  text = "0123456789abcdef".repeat(3).first_bytes(40)
+  with Fingerprinter = FixedAnswer { text } { expect of_patch(diff) == :fingerprint(text) }
+}
+
+test "anything else is refused as it arrives" {
+  sim.allow_panics(1)
+  text = "a".repeat(39) + each("", "aa", "A", "g", "`", "/", ":", " ", "a\n")
+  with Fingerprinter = FixedAnswer { text } { expect of_patch(diff) fails :bad_answer }
+}
