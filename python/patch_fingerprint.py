@@ -11,6 +11,13 @@ import re
 
 GIT_HEADER = b"diff --git "
 HUNK_HEADER = re.compile(rb"@@ -\d{1,18}(?:,(\d{1,18}))? \+\d{1,18}(?:,(\d{1,18}))? @@")
+ANY_HUNK_HEADER = re.compile(rb"@@+ -")
+NEXT_PATCH = re.compile(rb"From |commit [0-9a-f]{7}")
+ENCODED_MAIL = re.compile(rb"content-transfer-encoding:\s*(quoted-printable|base64)", re.IGNORECASE)
+BINARY_NOTICE = re.compile(rb"Binary files .* differ$")
+BINARY_BLOCK = re.compile(rb"(literal|delta) \d+$")
+# An empty file is added or removed with no hunks. These begin its ids, in SHA-1 and in SHA-256.
+EMPTY_FILE_IDS = re.compile(rb"index (0+\.\.(e69de29|473a0f4)|(e69de29|473a0f4)\w*\.\.0+$)")
 BLANKS = re.compile(rb"[ \t]+")
 
 # The lines of git's header that are part of the edit, and those that depend on the rest of the file.
@@ -96,6 +103,16 @@ def _read_hunk(lines):
     return _digest(body)
 
 
+def _read_binary_blocks(lines):
+    """Returns the lines of a "GIT binary patch". Each of its blocks ends with an empty line."""
+    body = [lines.take()]
+    if not BINARY_BLOCK.match(lines.peek()):
+        raise lines.error("expected a binary file's data")
+    while BINARY_BLOCK.match(lines.peek()):
+        body.extend(iter(lines.take, b""))
+    return body
+
+
 def _at_file_names(lines):
     return lines.peek().startswith(b"--- ") and lines.peek(1).startswith(b"+++ ")
 
@@ -106,15 +123,35 @@ def _at_file(lines):
     )
 
 
+def _check_end_of_hunks(lines):
+    """Refuses lines that look like more of the last hunk. A signature begins with two dashes."""
+    while not lines.at_end() and not lines.peek():
+        lines.take()
+    if lines.peek().startswith((b" ", b"+", b"-")) and not lines.peek().startswith(b"--"):
+        raise lines.error("the hunk doesn't match the counts in its header")
+
+
+def _check_text(lines):
+    """Refuses a line outside the files' diffs if skipping it could hide part of the edit."""
+    if ANY_HUNK_HEADER.match(lines.peek()):
+        raise lines.error("this hunk belongs to no file")
+    if BINARY_NOTICE.match(lines.peek()):
+        raise lines.error("the patch doesn't say how this binary file changes")
+    if ENCODED_MAIL.match(lines.peek()):
+        raise lines.error("the mail has to be decoded first")
+
+
 def _read_file(lines):
     """Returns the names in the next file's diff, and a digest of that diff."""
-    names, headers, hunks = [], [], []
+    names, headers, hunks, blob_ids = [], [], [], None
     if lines.peek().startswith(GIT_HEADER):
         names = [lines.take()]
         while lines.peek().startswith(EDIT_HEADERS + BASE_HEADERS):
             line = lines.take()
             if line.startswith(EDIT_HEADERS):
                 headers.append(line)
+            elif line.startswith(b"index "):
+                blob_ids = line
 
     if _at_file_names(lines):
         # A tab sets off the file's time.
@@ -122,7 +159,14 @@ def _read_file(lines):
         hunks.append(_read_hunk(lines))
         while lines.peek().startswith(b"@@ -"):
             hunks.append(_read_hunk(lines))
-    elif not headers:
+        _check_end_of_hunks(lines)
+    elif lines.peek() == b"GIT binary patch":
+        headers.extend(_read_binary_blocks(lines))
+    elif blob_ids and BINARY_NOTICE.match(lines.peek()):
+        # The patch leaves out the contents, so only their ids tell one edit from another.
+        lines.take()
+        headers.append(blob_ids)
+    elif not headers or (blob_ids and not EMPTY_FILE_IDS.match(blob_ids)):
         raise lines.error("expected the changes to a file")
 
     return names, _digest([_digest(names), _digest(headers), _digest(sorted(hunks))])
@@ -131,12 +175,18 @@ def _read_file(lines):
 def fingerprint(patch):
     """Returns 40 lowercase hex characters, or None if there's no diff. Raises BadPatch."""
     lines = _Lines(patch)
-    files = []
+    files, has_ended = [], False
     while not lines.at_end():
         if _at_file(lines):
+            if has_ended:
+                raise lines.error("the file holds more than one patch")
             files.append(_read_file(lines))
         else:
-            lines.take()
+            _check_text(lines)
+            if NEXT_PATCH.match(lines.take()) and files:
+                has_ended = True
+    if lines.unfinished.startswith((GIT_HEADER, b"@@")):
+        raise lines.error("the patch is cut short")
     if not files:
         return None
 

@@ -109,6 +109,54 @@ test "a hunk that doesn't match its header is refused" {
     == :refused("line 8: the patch is cut short")
 }
 
+test "a hunk that goes on past its counts is refused" {
+  expect of_patch(diff + each("+more\n", "-more\n", " more\n", "+more"))
+    == :refused("line 9: the hunk doesn't match the counts in its header")
+  expect of_patch("{diff}\n+more\n")
+    == :refused("line 10: the hunk doesn't match the counts in its header")
+}
+
+test "what can't be read in full is refused, and not fingerprinted in part" {
+  (patch, reason) = each(
+    (first_hunk, "line 1: this hunk belongs to no file"),
+    ("{diff}text\n{first_hunk}", "line 10: this hunk belongs to no file"),
+    ("{names}@@@ -1 -1 +1 @@@\n", "line 3: expected a hunk's header"),
+    ("{diff}diff --git a/g b/g\nindex 12..34\n", "line 11: expected the changes to a file"),
+    ("{diff}diff --git a/g", "line 9: the patch is cut short"),
+    ("From 1\n{diff}-- \nFrom 2\n{diff}", "line 12: the file holds more than one patch"),
+    ("{diff}\ncommit 1234567\n{diff}", "line 11: the file holds more than one patch"),
+    ("Content-Transfer-Encoding: base64\n\nLS0t\n", "line 1: the mail has to be decoded first"),
+    (
+      "{diff}Binary files a/x and b/x differ\n",
+      "line 9: the patch doesn't say how this binary file changes",
+    ),
+  )
+
+  expect of_patch(patch) == :refused(reason)
+}
+
+test "a binary file counts by its data, or else by the ids of its contents" {
+  header = "diff --git a/x b/x\nindex 1234567..89abcde 100644\n"
+  notice = "{header}Binary files a/x and b/x differ\n"
+  expect not are_same(notice, notice.replace("89abcde", "89abcdf"))
+
+  blocks = "{header}GIT binary patch\nliteral 2\nJcmZQz0ssI600RI3\n\nliteral 0\nHcmV?d00001\n\n"
+  expect are_same(blocks, "{blocks}-- \n2.39.5\n")
+  expect not are_same(blocks, blocks.replace("RI3", "RI4"))
+  expect of_patch(blocks.trim()) == :refused("line 8: the patch is cut short")
+}
+
+test "only an empty file can be added or removed with no hunks" {
+  patch = each(
+    "diff --git a/x b/x\nnew file mode 100644\nindex 0000000..e69de29\n",
+    "diff --git a/x b/x\ndeleted file mode 100644\nindex e69de29..0000000\n",
+  )
+
+  expect are_same(patch, patch.replace("e69de29", "e69de29bb2d1"))
+  expect of_patch(patch.replace("e69de29", "1234567"))
+    == :refused("line 4: expected the changes to a file")
+}
+
 type FixedAnswer { text: Text }
 
 FixedAnswer is Fingerprinter {
