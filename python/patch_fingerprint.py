@@ -7,6 +7,7 @@ hunks, and the length of each run of spaces and tabs.
 This module needs only the standard library. It works on bytes, since a patch can be in any encoding.
 """
 import hashlib
+import os
 import re
 
 GIT_HEADER = b"diff --git "
@@ -193,3 +194,25 @@ def fingerprint(patch):
     # Two diffs of one file stay in their order, since the second applies on top of the first.
     files.sort(key=lambda file: file[0])
     return _digest(digest for _, digest in files).hex()[:40]
+
+
+def _fingerprint_entry(entry):
+    if entry.is_dir(follow_symlinks=False):
+        return None
+    # A link could lead out of the folder, and reading a pipe could wait forever.
+    if not entry.is_file(follow_symlinks=False):
+        raise BadPatch("it isn't a regular file")
+    try:
+        with open(entry.path, "rb") as file:
+            return fingerprint(file.read())
+    except OSError as error:
+        raise BadPatch(error.strerror) from error
+
+
+def fingerprint_folder(folder):
+    """Yields each name in the folder, in order, with its fingerprint, None or a BadPatch."""
+    for entry in sorted(os.scandir(folder), key=lambda entry: entry.name):
+        try:
+            yield entry.name, _fingerprint_entry(entry)
+        except BadPatch as error:
+            yield entry.name, error

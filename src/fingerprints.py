@@ -1,11 +1,26 @@
 """The Python side of fingerprints.stet, which turns the module's results into Stet's types."""
+import os
+
 import patch_fingerprint
-from stet import Answer
+from patch_fingerprint import BadPatch
+from stet import Answer, Entry
+
+
+def _answer(outcome) -> Answer:
+    if outcome is None:
+        return Answer.no_diff
+    if isinstance(outcome, BadPatch):
+        return Answer.refused(str(outcome))
+    return Answer.fingerprint(outcome)
 
 
 def fingerprint_patch(patch: bytes) -> Answer:
     try:
-        fingerprint = patch_fingerprint.fingerprint(patch)
-    except patch_fingerprint.BadPatch as error:
-        return Answer.refused(str(error))
-    return Answer.no_diff if fingerprint is None else Answer.fingerprint(fingerprint)
+        return _answer(patch_fingerprint.fingerprint(patch))
+    except BadPatch as error:
+        return _answer(error)
+
+
+def fingerprint_folder(folder: str) -> list[Entry]:
+    outcomes = patch_fingerprint.fingerprint_folder(os.fsencode(folder))
+    return [Entry(name, _answer(outcome)) for name, outcome in outcomes]

@@ -1,5 +1,6 @@
 // The way in to the Python module, python/patch_fingerprint.py. fingerprints.py answers the port.
 import glue
+import grants
 import tasks
 
 // What the module says about one file.
@@ -7,6 +8,9 @@ pub type Answer =
   | fingerprint(Text)
   | no_diff        // It isn't a patch. A cover letter is the usual example.
   | refused(Text)  // It can't be read in full, for this reason.
+
+// The name is bytes, since a file's name needn't be UTF-8.
+pub data Entry { name: List<u8>, answer: Answer }
 
 pub fn is_fingerprint(text: Str) -> Bool {
   text.size == 40 and text.bytes.all(byte => byte is '0'..='9' | 'a'..='f')
@@ -19,6 +23,10 @@ pub fn Answer.is_well_formed(self) -> Bool {
 pub port Fingerprinter {
   fingerprint_patch(patch: [u8]) readonly within forever -> ok(Answer) | failed(glue.LibraryError)
     guarded claim if result is :ok(answer) { answer.is_well_formed() }
+
+  fingerprint_folder(folder: grants.Readable) readonly within forever
+    -> ok(List<Entry>) | failed(glue.LibraryError)
+    guarded claim if result is :ok(entries) { entries.all(entry => entry.answer.is_well_formed()) }
 }
 
 pub type ModuleError = raised(Text) | bad_answer | no_answer
@@ -39,6 +47,19 @@ pub fn of_patch(patch: [u8]) -> Answer {
 
   match reply {
     :ok(answer) => answer
+    :failed(error) => fail ModuleError.raised(error.message)
+    :malformed => fail ModuleError.bad_answer
+    :timed_out | :canceled => fail ModuleError.no_answer
+  }
+}
+
+pub fn of_folder(folder: grants.Readable) -> List<Entry> {
+  reply = tasks.isolated(() => Fingerprinter.fingerprint_folder(folder)) catch _ {
+    fail ModuleError.bad_answer
+  }
+
+  match reply {
+    :ok(entries) => entries
     :failed(error) => fail ModuleError.raised(error.message)
     :malformed => fail ModuleError.bad_answer
     :timed_out | :canceled => fail ModuleError.no_answer

@@ -1,6 +1,8 @@
 // These tests call the real Python module, unless they give the port a fake.
+import grants
 import sim
 
+const inbox = embed "../testdata/inbox/"
 const names = "--- a/f.c\n+++ b/f.c\n"
 const first_hunk = "@@ -1,2 +1,2 @@\n keep\n-old line\n+new line\n"
 const second_hunk = "@@ -20,0 +21 @@\n+last\n"
@@ -157,21 +159,39 @@ test "only an empty file can be added or removed with no hunks" {
     == :refused("line 4: expected the changes to a file")
 }
 
+test "each file in a folder gets the answer that its contents would" {
+  expected = inbox.map(((name, patch)) => Entry { name: name.bytes, answer: of_patch(patch) })
+  expect of_folder(grants.readable("testdata/inbox")) == expected
+}
+
 type FixedAnswer { text: Text }
 
 FixedAnswer is Fingerprinter {
   fn fingerprint_patch(self, _patch: [u8]) -> Fingerprinter.fingerprint_patch {
     :ok(:fingerprint(@text))
   }
+
+  fn fingerprint_folder(self, _folder: grants.Readable) -> Fingerprinter.fingerprint_folder {
+    :ok([
+      Entry { name: ['a'], answer: :fingerprint("0".repeat(40)) },
+      Entry { name: ['b'], answer: :fingerprint(@text) },
+    ])
+  }
 }
 
 test "40 lowercase hex characters are accepted" {
   text = "0123456789abcdef".repeat(3).first_bytes(40)
-  with Fingerprinter = FixedAnswer { text } { expect of_patch(diff) == :fingerprint(text) }
+  with Fingerprinter = FixedAnswer { text } {
+    expect of_patch(diff) == :fingerprint(text)
+    expect of_folder(grants.readable("inbox"))[1].answer == :fingerprint(text)
+  }
 }
 
 test "anything else is refused as it arrives" {
-  sim.allow_panics(1)
+  sim.allow_panics(2)
   text = "a".repeat(39) + each("", "aa", "A", "g", "`", "/", ":", " ", "a\n")
-  with Fingerprinter = FixedAnswer { text } { expect of_patch(diff) fails :bad_answer }
+  with Fingerprinter = FixedAnswer { text } {
+    expect of_patch(diff) fails :bad_answer
+    expect of_folder(grants.readable("inbox")) fails :bad_answer
+  }
 }
