@@ -88,6 +88,8 @@ def _read_hunk(lines):
     old_left, new_left = (int(count) for count in header.groups(b"1"))
     body = []
     while old_left or new_left:
+        if lines.at_end():
+            raise lines.error("the patch is cut short")
         counts = LINE_COUNTS.get(lines.peek()[:1])
         if counts is None or counts[0] > old_left or counts[1] > new_left:
             raise lines.error("the hunk doesn't match the counts in its header")
