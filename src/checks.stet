@@ -1,0 +1,99 @@
+// Checks the module by rewriting a patch, and asking for the fingerprint of each rewrite.
+import ./fingerprints { Answer }
+import ./patches { Patch }
+import ./rewrites
+import ./typos
+
+pub table Rewrite   | title: Str             | is_same_edit: Bool {
+  shifted_lines     | "shifted line numbers" | true
+  collapsed_blanks  | "collapsed whitespace" | true
+  widened_blanks    | "widened whitespace"   | true
+  reordered_hunks   | "reordered hunks"      | true
+  changed_character | "a changed character"  | false
+}
+
+pub data Failure { name: Text, reason: Text }
+
+pub type Checks {
+  tried: Map<Rewrite, Int> = Map(),
+  passed: Map<Rewrite, Int> = Map(),
+  pub readonly failures: List<Failure> = [],
+}
+
+pub fn Checks.new() -> Checks { Checks {} }
+
+// Says what's wrong with the module's answer for a rewrite of a patch whose fingerprint is
+// `original`.
+fn fault(rewrite: Rewrite, original: Str, answer: Answer) -> Text? {
+  claim (result is none)
+    == (answer is :fingerprint(text) and (text == original) == (rewrite != :changed_character))
+
+  match answer {
+    :fingerprint(text) if (text == original) == rewrite.is_same_edit => none
+    :fingerprint(_) if rewrite.is_same_edit => "the fingerprint changed with {rewrite.title}"
+    :fingerprint(_) => "the fingerprint stayed the same with {rewrite.title}"
+    :no_diff => "the module found no diff with {rewrite.title}"
+    :refused(reason) => "the module refused the patch with {rewrite.title}: {reason}"
+  }
+}
+
+fn Checks.add_failure(edit self, name: Str, reason: Str) {
+  failure = Failure { name, reason }
+  if @failures.last() != failure { @failures.push(failure) }
+}
+
+fn Checks.try_rewrite(edit self, name: Str, original: Str, rewrite: Rewrite, rewritten: Patch) {
+  answer = fingerprints.of_patch(rewritten.contents())
+  @tried.increment(rewrite)
+  if fault(rewrite, original, answer) is some(reason) {
+    @add_failure(name, reason)
+  } else {
+    @passed.increment(rewrite)
+  }
+}
+
+// Checks a file to which the module gave this fingerprint.
+pub fn Checks.check_patch(edit self, name: Str, contents: [u8], fingerprint: Str) {
+  patch = patches.parse(contents) catch e {
+    @add_failure(name, "the module accepted the damaged hunk at line {e.line_number}")
+    return
+  }
+
+  for rewrite in Rewrite.all {
+    versions: List<Patch> = match rewrite {
+      :shifted_lines => [rewrites.shift_line_numbers(patch)]
+      :collapsed_blanks => [rewrites.replace_blanks(patch, " ")]
+      :widened_blanks => [rewrites.replace_blanks(patch, "\t  \t")]
+      :reordered_hunks => [rewrites.reverse_hunks(patch)]
+      :changed_character => typos.choose(patch).map(typo => typo.apply(patch))
+    }
+
+    // A rewrite that changes nothing, as when there's only one hunk to reorder, would show nothing.
+    for version in versions {
+      if version != patch { @try_rewrite(name, fingerprint, rewrite, version) }
+    }
+  }
+}
+
+// Checks a file in which the module found no diff.
+pub fn Checks.check_skipped(edit self, name: Str, contents: [u8]) {
+  has_hunks = (not patches.parse(contents).files.is_empty()) catch _ { true }
+  if has_hunks {
+    @add_failure(name, "the module found no diff, but the file has hunks")
+  }
+}
+
+pub fn Checks.report(self) -> Text {
+  var text = "Checks of the module:\n"
+  for rewrite in Rewrite.all {
+    passed = @passed.get(rewrite) else 0
+    tried = @tried.get(rewrite) else 0
+    text.add("  {rewrite.title}: {passed.with_commas()} of {tried.with_commas()} passed\n")
+  }
+
+  if not @failures.is_empty() {
+    text.add("The module failed, so don't rely on these groups.\n")
+  }
+
+  text
+}
