@@ -61,11 +61,11 @@ pub fn Checks.check_patch(edit self, name: Str, contents: [u8], fingerprint: Str
 
   for rewrite in Rewrite.all {
     versions: List<Patch> = match rewrite {
-      :shifted_lines => [rewrites.shift_line_numbers(patch)]
-      :collapsed_blanks => [rewrites.replace_blanks(patch, " ")]
-      :widened_blanks => [rewrites.replace_blanks(patch, "\t  \t")]
-      :reordered_hunks => [rewrites.reverse_hunks(patch)]
-      :changed_character => typos.choose(patch).map(typo => typo.apply(patch))
+      :shifted_lines => [rewrites.shift_line_numbers(copy patch)]
+      :collapsed_blanks => [rewrites.replace_blanks(copy patch, " ")]
+      :widened_blanks => [rewrites.replace_blanks(copy patch, "\t  \t")]
+      :reordered_hunks => [rewrites.reverse_hunks(copy patch)]
+      :changed_character => typos.choose(patch).map(typo => typo.apply(copy patch))
     }
 
     // A rewrite that changes nothing, as when there's only one hunk to reorder, would show nothing.

@@ -1,7 +1,7 @@
 // patchprint FOLDER
 //
-// Has the Python module fingerprint a folder of patches, and prints which of them are the same
-// edit.
+// Has the Python module fingerprint a folder of patches, checks the module on rewrites of them, and
+// prints which of them are the same edit.
 import cli
 import grants
 import io
@@ -10,7 +10,7 @@ import ./fingerprints { ModuleError }
 import ./groups
 import ./survey { Survey, WrongFiles }
 
-// Groups the exported patches in a folder by their fingerprints.
+// Groups the exported patches in a folder by their fingerprints, and checks the fingerprints.
 data Options { folder: cli.File }
 
 Options is cli.Cli { folder as "FOLDER" }
@@ -33,24 +33,34 @@ fn stop(outcome: Outcome, message: Str) -> Outcome {
 fn warn_of_problems(found: Survey) {
   for name in found.skipped { warn("{name}: skipped, since it has no diff") }
   for refusal in found.refused { warn("{refusal.name}: {refusal.reason}") }
+  for failure in found.checks.failures { warn("{failure.name}: check failed: {failure.reason}") }
+}
+
+fn outcome_of(found: Survey) -> Outcome {
+  if not found.checks.failures.is_empty() { return :bad_module }
+  if found.refused.is_empty() { :success } else { :bad_input }
 }
 
 fn run(options: Options) -> Outcome {
   folder = grants.readable(options.folder.path())
   found = survey.of_folder(folder) catch e {
     return match e {
-      io.Error(error) => stop(:bad_input, "{options.folder.text()}: {error.reason}")
+      io.Error(error) => {
+        // The error's path is inside the folder.
+        path = if error.path == "." { options.folder.text() } else { error.path[..] }
+        stop(:bad_input, "{path}: {error.reason}")
+      }
       ModuleError(error) => stop(:bad_module, error.message())
       WrongFiles(_) => stop(:bad_module, "the module's list of files doesn't match the folder")
     }
   }
 
   warn_of_problems(found)
-  io.write_stdout(groups.report(found.patches)) catch e {
+  io.write_stdout("{groups.report(found.patches)}\n{found.checks.report()}") catch e {
     return stop(:lost_output, "the output is incomplete: {e}")
   }
 
-  if found.refused.is_empty() { :success } else { :bad_input }
+  outcome_of(found)
 }
 
 fn main() -> u8 {

@@ -14,13 +14,20 @@ fn with_tool(scene: fn()) {
 }
 
 // People may keep fingerprints to compare later, so these shouldn't change from release to release.
-const inbox_groups = """
+const inbox_report = """
   836444ae17fcc2f9dfad2ac4803c44cd136f8e55 is shared by 2 patches
     0001-Fix-two-typos.patch
     0003-Correct-the-spelling-of-the-greetings.patch
   3b3d90219da5bac375829e5a08df91d5c4a4f983
     0002-Count-up-to-the-limit.patch
   3 patches, 2 fingerprints, 1 shared
+
+  Checks of the module:
+    shifted line numbers: 3 of 3 passed
+    collapsed whitespace: 3 of 3 passed
+    widened whitespace: 3 of 3 passed
+    reordered hunks: 2 of 2 passed
+    a changed character: 18 of 18 passed
 
   """
 
@@ -29,7 +36,27 @@ const skipped_cover_letter = "patchprint: 0000-cover-letter.patch: skipped, sinc
 test "a patch is found again after a rebase, under another subject" with scenarios {
   with_tool(() => {
     expect run_command("testdata/inbox")
-      == CommandResult { stdout: inbox_groups, stderr: skipped_cover_letter }
+      == CommandResult { stdout: inbox_report, stderr: skipped_cover_letter }
+  })
+}
+
+test "a module that fails a check is reported, with the patch and the rule" with scenarios {
+  Fingerprinter.fingerprint_patch.answer_next(:ok(:fingerprint("0".repeat(40))))
+  with_tool(() => {
+    stdout = inbox_report.replace("numbers: 3 of", "numbers: 2 of")
+      + "The module failed, so don't rely on these groups.\n"
+    stderr = "{skipped_cover_letter}patchprint: 0001-Fix-two-typos.patch: check failed: "
+      + "the fingerprint changed with shifted line numbers\n"
+    expect run_command("testdata/inbox") == CommandResult { exit_code: 1, stdout, stderr }
+  })
+}
+
+test "a module that finds no diff in any patch is caught" with scenarios {
+  entries = inbox.map(((name, _)) => Entry { name: name.bytes, answer: :no_diff })
+  Fingerprinter.fingerprint_folder.answer_next(:ok(entries))
+  with_tool(() => {
+    result = run_command("testdata/inbox")
+    expect result.exit_code == 1 and result.stderr.count("check failed") == 3
   })
 }
 
