@@ -1,0 +1,163 @@
+// Tries the real Python module on generated patches, against a plain model of "the same edit".
+import ./checks { Checks }
+import ./fingerprints
+
+// There are few pieces, so that two lines often nearly match. Some look like parts of a diff.
+table Piece | text: Str {
+  letter    | "x"
+  accented  | "é"
+  space     | " "
+  tab       | "\t"
+  cr        | "\r"
+  dashes    | "-- "
+  pluses    | "++ "
+  at_signs  | "@@ -1 +1 @@"
+}
+
+table Mark | text: Str {
+  context  | " "
+  removed  | "-"
+  added    | "+"
+}
+
+type Few<T> = List<T> where 1 <= it.size <= 3
+
+data Line { mark: Mark, pieces: List<Piece> }
+data Hunk { start: u16, lines: Few<Line> }
+data File { name: Name, hunks: Few<Hunk> }
+type Name = one | two
+
+fn Line.text(self) -> Text { @pieces.map(piece => piece.text).join("") }
+
+fn patch_text(files: [File]) -> Text {
+  var text = "Subject: [PATCH] Something\n\n"
+  for file in files {
+    text.add("--- a/{file.name}\n+++ b/{file.name}\n")
+    for hunk in file.hunks {
+      old_count = hunk.lines.count(line => line.mark != :added)
+      new_count = hunk.lines.count(line => line.mark != :removed)
+      text.add("@@ -{hunk.start},{old_count} +{hunk.start},{new_count} @@\n")
+      for line in hunk.lines { text.add("{line.mark.text}{line.text()}\n") }
+    }
+  }
+
+  text
+}
+
+fn collapsed(line: Line) -> Text {
+  var text = line.text().replace("\t", " ")
+  while text.contains("  ") { text = text.replace("  ", " ") }
+  "{line.mark.text}{text}"
+}
+
+// For each file, the hunks of each of its diffs, without their positions or their order.
+fn edit_of(files: [File]) -> List<List<List<List<Text>>>> {
+  Name.all.map(name => {
+    diffs = files.filter(file => file.name == name)
+    diffs.map(file => file.hunks.map(hunk => hunk.lines.map(collapsed)).sorted())
+  })
+}
+
+fn fingerprint(files: [File]) -> Text {
+  :fingerprint(text) = fingerprints.of_patch(patch_text(files)) else panic("it was refused")
+  text
+}
+
+type Change =
+  | move(u16)
+  | swap_hunks
+  | swap_lines
+  | swap_files
+  | repeat_hunk
+  | rename(Name)
+  | set_mark(Mark)
+  | insert(Piece)
+
+// Two patches that are generated apart are hardly ever close, so the second is made from the first.
+fn changed(take files: List<File>, change: Change, at: Size) -> List<File> {
+  edit file = files[at % files.size]
+  hunk_at = at % file.hunks.size
+  line_at = at % file.hunks[hunk_at].lines.size
+  match change {
+    :move(start) => file.hunks[hunk_at].start = start
+    :swap_hunks => file.hunks.swap(0, hunk_at)
+    :swap_lines => file.hunks[hunk_at].lines.swap(0, line_at)
+    :swap_files => files.reverse()
+    :repeat_hunk => file.hunks = [file.hunks[hunk_at], file.hunks[hunk_at]]
+    :rename(name) => file.name = name
+    :set_mark(mark) => file.hunks[hunk_at].lines[line_at].mark = mark
+    :insert(piece) => {
+      edit pieces = file.hunks[hunk_at].lines[line_at].pieces
+      pieces.insert(at % (pieces.size + 1), piece)
+    }
+  }
+
+  files
+}
+
+test "two patches share a fingerprint exactly when they're the same edit" (
+  files: Few<File>,
+  changes: Few<(Change, u8)>,
+) {
+  var others: List<File> = files
+  for (change, at) in changes {
+    others = changed(others, change, at)
+    expect (fingerprint(files) == fingerprint(others)) == (edit_of(files) == edit_of(others))
+  }
+}
+
+// Returns the failures of the command's own checks.
+fn failures(contents: [u8]) -> List<checks.Failure> {
+  var found = Checks()
+  match fingerprints.of_patch(contents) {
+    :fingerprint(text) => found.check_patch("p", contents, text)
+    :no_diff => found.check_skipped("p", contents)
+    :refused(_) => {}
+  }
+
+  found.failures
+}
+
+test "the module passes the checks on any patch" (files: Few<File>, has_crlf: Bool) {
+  text = patch_text(files)
+  expect failures(if has_crlf { text.replace("\n", "\r\n") } else { text }) == []
+}
+
+// Between them, these lines make whole patches and most kinds of damaged ones.
+const stray_lines = [
+  "",
+  "\r",
+  "text",
+  "+a",
+  "-a",
+  " a",
+  "-- ",
+  "\\ No newline",
+  "From x",
+  "--- a/one",
+  "+++ b/one",
+  "diff --git a/one b/one",
+  "new mode 100755",
+  "GIT binary patch",
+  "literal 0",
+  "@@ -0,0 +0,0 @@",
+  "@@ -1 +1 @@",
+  "@@ -999999999999999999,0 +1 @@",
+  "@@ -",
+]
+
+test "a damaged patch is refused, or else passes the checks" (
+  files: Few<File>,
+  insertions: Few<(u8, u8)>,
+  size: u8?,
+) {
+  whole = patch_text(files)
+  var lines = whole.split('\n').list()
+  for (at, choice) in insertions {
+    lines.insert(Int(at) % lines.size, stray_lines[Int(choice) % stray_lines.size])
+  }
+
+  var contents = lines.join("\n").into_bytes()
+  if size is some(kept) { contents.truncate(kept) }
+  expect failures(contents) == []
+}
