@@ -130,7 +130,7 @@ def _check_end_of_hunks(lines):
     """Refuses lines that look like more of the last hunk. A signature begins with two dashes."""
     while not lines.at_end() and not lines.peek():
         lines.take()
-    if lines.peek().startswith((b" ", b"+", b"-")) and not lines.peek().startswith(b"--"):
+    if lines.peek().startswith((b" ", b"+", b"-", b"\\")) and not lines.peek().startswith(b"--"):
         raise lines.error("the hunk doesn't match the counts in its header")
 
 

@@ -161,3 +161,9 @@ test "a damaged patch is refused, or else passes the checks" (
   if size is some(kept) { contents.truncate(kept) }
   expect failures(contents) == []
 }
+
+test "a stray note of a missing newline can't raise a false alarm" {
+  start = "--- a/f\n+++ b/f\n@@ -0,0 +1 @@\n+a\n"
+  last_hunk = each("@@ -0,0 +0,0 @@\n", "@@ -0,0 +2 @@\n+b\n\\ No newline\n")
+  expect failures("{start}{last_hunk}\\ No newline\n") == []
+}
