@@ -37,6 +37,8 @@ fn warn_of_problems(found: Survey) {
 }
 
 fn outcome_of(found: Survey) -> Outcome {
+  claim (result.exit_code == 0) == (found.checks.failures.is_empty() and found.refused.is_empty())
+
   if not found.checks.failures.is_empty() { return :bad_module }
   if found.refused.is_empty() { :success } else { :bad_input }
 }

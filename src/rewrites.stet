@@ -35,16 +35,45 @@ pub fn shift_line_numbers(take patch: Patch) -> Patch {
 }
 
 pub fn reverse_hunks(take patch: Patch) -> Patch {
+  claim result.files.size == (old patch).files.size
+  claim every at, file in (old patch).files {
+    result.files[at].preamble == file.preamble and result.files[at].hunks == file.hunks.reversed()
+  }
+
   for edit file in patch.files { file.hunks.reverse() }
   patch
 }
 
+spec fn ends_in_blank(text: [u8]) -> Bool { text.last() is some(last) and is_blank(last) }
+
+// The text with one space for each run of blanks. Two lines are the same edit if these are equal.
+spec fn collapsed(text: [u8]) -> [u8] {
+  last = text.last() else return []
+  before = text[..text.size - 1]
+  if not is_blank(last) { return collapsed(before) + [last] }
+  if ends_in_blank(before) { collapsed(before) } else { collapsed(before) + [' '] }
+}
+
+proof fn a_run_is_one_space(text: [u8], run: [u8]) {
+  require not ends_in_blank(text) and run.size > 0 and run.all(is_blank)
+  claim collapsed(text + run) == collapsed(text) + [' ']
+
+  if run.size > 1 { a_run_is_one_space(text, run[..run.size - 1]) }
+}
+
 fn with_blanks_as(text: [u8], run: [u8]) -> List<u8> {
+  require run.size > 0 and run.all(is_blank)
+  claim collapsed(result) == collapsed(text)
+
   var output = List<u8>()
   for at, byte in text {
+    invariant collapsed(output) == collapsed(text[..at])
+    invariant ends_in_blank(output) == ends_in_blank(text[..at])
+
     if not is_blank(byte) {
       output.push(byte)
     } else if at == 0 or not is_blank(text[at - 1]) {
+      proof a_run_is_one_space(output, run)
       output.extend(run)
     }
   }

@@ -24,6 +24,9 @@ fn character_offsets(text: [u8]) -> List<Size> {
 // The new character is a letter, since a tab in place of a space would be the same edit.
 fn with_typo(text: [u8], offset: Size) -> List<u8> {
   require offset < text.size
+  claim result[..offset] == text[..offset]
+  claim result[offset] != text[offset] and result[offset].is_letter()
+  claim result[offset + 1..] == text[offset + character_size(text, offset)..]
 
   letter: u8 = if text[offset] == 'x' { 'y' } else { 'x' }
   text[..offset] + [letter] + text[offset + character_size(text, offset)..]
