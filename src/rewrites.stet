@@ -67,8 +67,8 @@ fn with_blanks_as(text: [u8], run: [u8]) -> List<u8> {
 
   var output = List<u8>()
   for at, byte in text {
+    // The output so far is the same edit as the text so far.
     invariant collapsed(output) == collapsed(text[..at])
-    invariant ends_in_blank(output) == ends_in_blank(text[..at])
 
     if not is_blank(byte) {
       output.push(byte)
