@@ -1,0 +1,47 @@
+#!/bin/sh
+# Runs the built program, $PROGRAM, on what git really exports before and after a rebase.
+set -eu
+command -v git > /dev/null || { echo "git isn't installed" > "$SKIP_FILE"; exit 0; }
+
+export GIT_CONFIG_GLOBAL=/dev/null GIT_CONFIG_SYSTEM=/dev/null
+git init -q repository
+cd repository
+git config user.name Ann
+git config user.email ann@example.org
+
+commit() {
+  git add -A
+  git commit -qm "$1"
+}
+
+seq 100 > numbers
+seq 200 300 > 'with space'
+printf 'a\r\nb\r\n' > dos
+printf 'a\0b' > binary
+commit 'Begin'
+git tag base
+
+sed -i 's/^20$/twenty/; s/^80$/eighty/' numbers; commit 'Edit in two places'
+printf 'no newline' >> numbers; commit 'Leave out the last newline'
+printf 'a\r\nc\r\n' > dos; commit 'Edit a file with CR LF'
+printf 'a\0c' > binary; commit 'Edit a binary file'
+chmod +x dos; commit 'Change a mode'
+git mv 'with space' café; commit 'Rename'
+: > empty; commit 'Add an empty file'
+rm empty; ln -s dos empty; commit 'Make a file into a link'
+rm café; commit 'Remove a file'
+git format-patch -q --cover-letter -o ../patches base
+
+git branch series
+git checkout -q --detach base
+sed -i '1i a new first line' numbers; sed -i '50i a new middle line' numbers; commit 'Move the lines'
+git tag moved
+git rebase -q moved series
+git format-patch -q -v2 -o ../patches moved
+
+"$PROGRAM" ../patches > ../out
+grep -qx '18 patches, 9 fingerprints, 9 shared' ../out
+
+# Each patch is followed by its second version.
+grep '^  0' ../out | sed 's/^  /  v2-/' > ../expected
+grep -A1 '^  0' ../out | grep '^  v2' | diff ../expected -
