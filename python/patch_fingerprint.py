@@ -121,9 +121,7 @@ def _at_file_names(lines):
 
 
 def _at_file(lines):
-    return lines.peek().startswith(GIT_HEADER) or (
-        _at_file_names(lines) and lines.peek(2).startswith(b"@@")
-    )
+    return lines.peek().startswith(GIT_HEADER) or _at_file_names(lines)
 
 
 def _check_end_of_hunks(lines):

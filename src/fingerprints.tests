@@ -124,6 +124,7 @@ test "what can't be read in full is refused, and not fingerprinted in part" {
     ("{diff}text\n{first_hunk}", "line 10: this hunk belongs to no file"),
     ("{names}@@@ -1 -1 +1 @@@\n", "line 3: expected a hunk's header"),
     ("{diff}diff --git a/g b/g\nindex 12..34\n", "line 11: expected the changes to a file"),
+    ("{diff}{names}", "line 11: expected a hunk's header"),
     ("{diff}diff --git a/g", "line 9: the patch is cut short"),
     ("From 1\n{diff}-- \nFrom 2\n{diff}", "line 12: the file holds more than one patch"),
     ("{diff}\ncommit 1234567\n{diff}", "line 11: the file holds more than one patch"),
