@@ -8,6 +8,10 @@
   are ignored and that a changed character is noticed. The first wins: a run of any length counts as
   one space, though it's never the same as no space. So two patches that differ only in how deeply
   they indent a line share a fingerprint, even in Python or a Makefile.
+- **What if only its position tells one edit from another?** Line numbers are ignored, so the same
+  change between the same context lines is the same edit wherever it is in the file. That's most
+  likely with patches that have no context (`-U0`). The function name after `@@` doesn't count,
+  since a rebase can change it.
 
 ## Rules that must always hold
 1. A patch keeps its fingerprint when its hunks' line numbers move, when runs of spaces and tabs in
@@ -18,3 +22,22 @@
 5. No patch goes missing: it's in one group, or I'm told why it isn't.
 6. If the module fails a check, I'm told, and the command doesn't exit with 0.
 7. The module can read my folder of patches, but can't change it or read my other files.
+
+## Other rules
+- A fingerprint covers file names as they're written (with `a/` and `b/`), modes, renames, copies and
+  a missing final newline. It ignores the mail, times, `index` lines and the order of different files.
+- Runs of spaces and tabs are collapsed in context lines too.
+- A binary file counts by its data, or by its `index` line if the patch leaves the data out.
+- If every line of a file ends in CR LF, those CRs are put down to mail. Any other CR is part of the edit.
+- Every name in the folder is looked at, whatever its suffix. A subfolder, or a file with no unified
+  diff, is named as skipped, and doesn't change the exit code.
+- A file that can't be fingerprinted in full is named with the reason, the others are still grouped,
+  and the exit code is 2. That covers a damaged or unfinished hunk (even one quoted without
+  indentation in the message), several patches in one file, a merge's combined diff, mail in base64
+  or quoted-printable, a link and a pipe.
+- After a failed check the groups are still printed, with a warning, and the exit code is 1 even if a
+  file was also refused. If the module crashes or gives a malformed answer, no groups are printed.
+- Shared fingerprints are printed first. Otherwise, groups and their patches are in order of name.
+- The characters that the checks change are the first, a middle one and the last of the added lines,
+  and the same of the removed lines. A rewrite that would change nothing isn't tried or counted.
+- The module and the checks each read the files, so one that changes during a run can fail a check.
