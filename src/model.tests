@@ -2,17 +2,20 @@
 import ./checks { Checks }
 import ./fingerprints
 
-// There are few pieces, so that two lines often nearly match. Some look like parts of a diff.
-table Piece | text: Str {
-  letter    | "x"
-  accented  | "é"
-  space     | " "
-  tab       | "\t"
-  cr        | "\r"
-  dashes    | "-- "
-  pluses    | "++ "
-  at_signs  | "@@ -1 +1 @@"
+// There are few words, so that two lines often nearly match. Some look like parts of a diff.
+table Word | text: Str {
+  letter   | "x"
+  accented | "é"
+  space    | " "
+  tab      | "\t"
+  cr       | "\r"
+  dashes   | "-- "
+  pluses   | "++ "
+  at_signs | "@@ -1 +1 @@"
 }
+
+type LineByte = u8 where it != '\n'
+type Piece = word(Word) | byte(LineByte)
 
 table Mark | text: Str {
   context  | " "
@@ -27,31 +30,38 @@ data Hunk { start: u16, lines: Few<Line> }
 data File { name: Name, hunks: Few<Hunk> }
 type Name = one | two
 
-fn Line.text(self) -> Text { @pieces.map(piece => piece.text).join("") }
+fn Piece.bytes(self) -> List<u8> {
+  match self {
+    :word(word) => word.text.bytes
+    :byte(byte) => [byte]
+  }
+}
 
-fn patch_text(files: [File]) -> Text {
-  var text = "Subject: [PATCH] Something\n\n"
+fn Line.text(self) -> List<u8> { @pieces.flat_map(piece => piece.bytes()) }
+
+fn patch_text(files: [File]) -> List<u8> {
+  var text = concat(["Subject: [PATCH] Something\n\n"])
   for file in files {
-    text.add("--- a/{file.name}\n+++ b/{file.name}\n")
+    text.extend("--- a/{file.name}\n+++ b/{file.name}\n")
     for hunk in file.hunks {
       old_count = hunk.lines.count(line => line.mark != :added)
       new_count = hunk.lines.count(line => line.mark != :removed)
-      text.add("@@ -{hunk.start},{old_count} +{hunk.start},{new_count} @@\n")
-      for line in hunk.lines { text.add("{line.mark.text}{line.text()}\n") }
+      text.extend("@@ -{hunk.start},{old_count} +{hunk.start},{new_count} @@\n")
+      for line in hunk.lines { text.extend(concat([line.mark.text, line.text(), "\n"])) }
     }
   }
 
   text
 }
 
-fn collapsed(line: Line) -> Text {
+fn collapsed(line: Line) -> List<u8> {
   var text = line.text().replace("\t", " ")
   while text.contains("  ") { text = text.replace("  ", " ") }
-  "{line.mark.text}{text}"
+  concat([line.mark.text, text])
 }
 
 // For each file, the hunks of each of its diffs, without their positions or their order.
-fn edit_of(files: [File]) -> List<List<List<List<Text>>>> {
+fn edit_of(files: [File]) -> List<List<List<List<List<u8>>>>> {
   Name.all.map(name => {
     diffs = files.filter(file => file.name == name)
     diffs.map(file => file.hunks.map(hunk => hunk.lines.map(collapsed)).sorted())
@@ -157,7 +167,7 @@ test "a damaged patch is refused, or else passes the checks" (
     lines.insert(Int(at) % lines.size, stray_lines[Int(choice) % stray_lines.size])
   }
 
-  var contents = lines.join("\n").into_bytes()
+  var contents = lines.join("\n")
   if size is some(kept) { contents.truncate(kept) }
   expect failures(contents) == []
 }
