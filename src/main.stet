@@ -39,6 +39,10 @@ fn warn_of_problems(found: Survey) {
 fn outcome_of(found: Survey) -> Outcome {
   claim (result.exit_code == 0) == (found.checks.failures.is_empty() and found.refused.is_empty())
 
+  // A failed check casts doubt on every group, so a refused file mustn't hide it.
+  claim (result.exit_code == 1) == not found.checks.failures.is_empty()
+  claim result.exit_code <= 2
+
   if not found.checks.failures.is_empty() { return :bad_module }
   if found.refused.is_empty() { :success } else { :bad_input }
 }
