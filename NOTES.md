@@ -35,6 +35,10 @@
   and the exit code is 2. That covers a damaged or unfinished hunk (even one quoted without
   indentation in the message), several patches in one file, a merge's combined diff, mail in base64
   or quoted-printable, a link and a pipe.
+- Once the diffs have begun, a line outside them that starts with `+` or `-` gets the file refused,
+  since it may be what's left of a hunk. That stops where the mail goes on: at the first ordinary text
+  after a signature's `-- `, or after a line of a footer or MIME boundary (an empty line, then two
+  dashes), and at a range-diff or the next mail or commit.
 - After a failed check the groups are still printed, with a warning, and the exit code is 1 even if a
   file was also refused. If the module crashes or gives a malformed answer, no groups are printed.
 - Shared fingerprints are printed first. Otherwise, groups and their patches are in order of name.

@@ -14,6 +14,11 @@ GIT_HEADER = b"diff --git "
 HUNK_HEADER = re.compile(rb"@@ -\d{1,18}(?:,(\d{1,18}))? \+\d{1,18}(?:,(\d{1,18}))? @@")
 ANY_HUNK_HEADER = re.compile(rb"@@+ -")
 NEXT_PATCH = re.compile(rb"From |commit [0-9a-f]{7}")
+SIGNATURE = re.compile(rb"-- ?$")
+# After an empty line, two dashes begin a footer or a MIME boundary, unless they begin a file's name.
+FOOTER = re.compile(rb"--(?!- \S)")
+# Newer versions of git put this after the diffs, and some of its lines begin with a dash.
+RANGE_DIFF = re.compile(rb"Range-diff( against v\d+)?:$")
 ENCODED_MAIL = re.compile(rb"content-transfer-encoding:\s*(quoted-printable|base64)", re.IGNORECASE)
 BINARY_NOTICE = re.compile(rb"Binary files .* differ$")
 BINARY_BLOCK = re.compile(rb"(literal|delta) \d+$")
@@ -51,6 +56,9 @@ class _Lines:
     def at_end(self):
         return self._at == len(self._lines)
 
+    def has(self, ahead):
+        return self._at + ahead < len(self._lines)
+
     def peek(self, ahead=0):
         """Returns a line that's still to come, or an empty one past the end."""
         at = self._at + ahead
@@ -64,8 +72,11 @@ class _Lines:
         self._at += 1
         return self._lines[self._at - 1]
 
-    def error(self, reason):
-        return BadPatch("line %d: %s" % (self._at + 1, reason))
+    def follows_empty_line(self):
+        return self._at > 0 and not self._lines[self._at - 1]
+
+    def error(self, reason, ahead=0):
+        return BadPatch("line %d: %s" % (self._at + ahead + 1, reason))
 
 
 def _digest(parts):
@@ -126,10 +137,12 @@ def _at_file(lines):
 
 def _check_end_of_hunks(lines):
     """Refuses lines that look like more of the last hunk. A signature begins with two dashes."""
-    while not lines.at_end() and not lines.peek():
-        lines.take()
-    if lines.peek().startswith((b" ", b"+", b"-", b"\\")) and not lines.peek().startswith(b"--"):
-        raise lines.error("the hunk doesn't match the counts in its header")
+    ahead = 0
+    while lines.has(ahead) and not lines.peek(ahead):
+        ahead += 1
+    line = lines.peek(ahead)
+    if line.startswith((b" ", b"+", b"-", b"\\")) and not line.startswith(b"--"):
+        raise lines.error("the hunk doesn't match the counts in its header", ahead)
 
 
 def _check_text(lines):
@@ -140,6 +153,24 @@ def _check_text(lines):
         raise lines.error("the patch doesn't say how this binary file changes")
     if ENCODED_MAIL.match(lines.peek()):
         raise lines.error("the mail has to be decoded first")
+
+
+def _skip_text_after_diff(lines):
+    """Skips to the next diff, or to where the mail goes on, and refuses what's left of an edit."""
+    has_separator = False
+    while not (_at_file(lines) or NEXT_PATCH.match(lines.peek()) or RANGE_DIFF.match(lines.peek())):
+        line = lines.peek()
+        if SIGNATURE.match(line) or (lines.follows_empty_line() and FOOTER.match(line)):
+            # It could also be a removed line, so only the text that follows it ends the diff.
+            has_separator = True
+        elif line.startswith((b"+", b"-")):
+            raise lines.error("this line looks like part of an edit, but belongs to no diff")
+        elif has_separator and line[:1] not in (b"", b" ", b"\\"):
+            return
+        if lines.at_end():
+            return
+        _check_text(lines)
+        lines.take()
 
 
 def _read_file(lines):
@@ -182,6 +213,7 @@ def fingerprint(patch):
             if has_ended:
                 raise lines.error("the file holds more than one patch")
             files.append(_read_file(lines))
+            _skip_text_after_diff(lines)
         else:
             _check_text(lines)
             if NEXT_PATCH.match(lines.take()) and files:

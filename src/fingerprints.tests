@@ -118,6 +118,41 @@ test "a hunk that goes on past its counts is refused" {
     == :refused("line 10: the hunk doesn't match the counts in its header")
 }
 
+const stray = "this line looks like part of an edit, but belongs to no diff"
+
+test "an added or removed line that's outside every hunk is refused" {
+  (rest, line_number) = each(
+    ("--more\n", 9),
+    ("-- \n+more\n", 10),
+    ("--\n kept\n\n-more\n", 12),
+    ("text\n+more", 10),
+    ("@ -30 +31 @@\n-old\n+new\n", 10),
+    ("\n--- a/g\n", 10),
+    ("--- a/g", 9),
+  )
+
+  expect of_patch(diff + rest) == :refused("line {line_number}: {stray}")
+}
+
+test "the rest of a mail can follow the diff" {
+  rest = each(
+    "--\n",
+    "-- \nAnn\n+1 555 0100\n- sent by phone\n",
+    "-- \n  Ann\n",
+    "-- \n2.39.5\n\n\n-=-=-=-=-=-\nYou receive all messages sent to this group.\n",
+    "\nbase-commit: 1234567\n-- \n2.39.5\n",
+    "\n---\nbase-commit: 1234567\n\nBest regards,\n-- \nAnn\n",
+    "\n--------------2.39.5--\n\n\n",
+    "\n--abc\nContent-Type: text/plain\n\n-----BEGIN PGP SIGNATURE-----\n\n+Ab0\n--abc--\n",
+    "\nRange-diff against v1:\n-:  ------- > 1:  1234567 Mend f\n-- \n2.46.0\n",
+    "\nInterdiff against v1:\n  @@ -1 +1 @@\n  -a\n  +b\n-- \n2.46.0\n",
+    "\ncommit 1234567\n\n- a merge, with no diff\n",
+    "Only in b: g.c\n",
+  )
+
+  expect are_same(diff, diff + rest)
+}
+
 test "what can't be read in full is refused, and not fingerprinted in part" {
   (patch, reason) = each(
     (first_hunk, "line 1: this hunk belongs to no file"),

@@ -142,6 +142,7 @@ const stray_lines = [
   "-a",
   " a",
   "-- ",
+  "--a",
   "\\ No newline",
   "From x",
   "--- a/one",
@@ -156,12 +157,7 @@ const stray_lines = [
   "@@ -",
 ]
 
-test "a damaged patch is refused, or else passes the checks" (
-  files: Few<File>,
-  insertions: Few<(u8, u8)>,
-  size: u8?,
-) {
-  whole = patch_text(files)
+fn damaged(whole: [u8], insertions: [(u8, u8)], size: u8?) -> List<u8> {
   var lines = whole.split('\n').list()
   for (at, choice) in insertions {
     lines.insert(Int(at) % lines.size, stray_lines[Int(choice) % stray_lines.size])
@@ -169,7 +165,46 @@ test "a damaged patch is refused, or else passes the checks" (
 
   var contents = lines.join("\n")
   if size is some(kept) { contents.truncate(kept) }
-  expect failures(contents) == []
+  contents
+}
+
+test "a damaged patch is refused, or else passes the checks" (
+  files: Few<File>,
+  insertions: Few<(u8, u8)>,
+  size: u8?,
+) {
+  expect failures(damaged(patch_text(files), insertions, size)) == []
+}
+
+// A signature, a footer or another mail may begin here, and those can hold any text.
+fn may_end_the_diffs(line: [u8], previous: [u8]) -> Bool {
+  line == "--"
+    or line == "-- "
+    or line.starts_with("From ")
+    or (previous.is_empty() and line.starts_with("--"))
+}
+
+test "if a damaged patch is accepted, each line that looks added or removed counts" (
+  files: Few<File>,
+  insertions: Few<(u8, u8)>,
+  size: u8?,
+) {
+  contents = damaged(patch_text(files), insertions, size)
+  :fingerprint(original) = fingerprints.of_patch(contents) else return
+
+  lines = contents.split('\n').list()
+  first_hunk = lines.find_where(line => line.starts_with("@@ -")) else return
+  for at in first_hunk + 1..lines.size {
+    if may_end_the_diffs(lines[at], lines[at - 1]) { break }
+    if not (lines[at].starts_with("+") or lines[at].starts_with("-")) { continue }
+
+    // The letter goes before any tab, since a file's name ends there.
+    tab = lines[at].find_or_end('\t')
+    line = concat([lines[at][..tab], "x", lines[at][tab..]])
+    end = lines[..=at].join("\n").size
+    altered = concat([lines[..at].join("\n"), "\n", line, contents[end..]])
+    expect fingerprints.of_patch(altered) is :fingerprint(text) and text != original
+  }
 }
 
 test "a stray note of a missing newline can't raise a false alarm" {
