@@ -39,6 +39,8 @@
   since it may be what's left of a hunk. That stops where the mail goes on: at the first ordinary text
   after a signature's `-- `, or after a line of a footer or MIME boundary (an empty line, then two
   dashes), and at a range-diff or the next mail or commit.
+- A patch is also refused for half of a rename, a copy or a change of mode, and for one of those or
+  binary data outside its diffs, even if it's quoted without indentation in the message.
 - After a failed check the groups are still printed, with a warning, and the exit code is 1 even if a
   file was also refused. If the module crashes or gives a malformed answer, no groups are printed.
 - Shared fingerprints are printed first. Otherwise, groups and their patches are in order of name.

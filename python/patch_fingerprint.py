@@ -22,6 +22,8 @@ RANGE_DIFF = re.compile(rb"Range-diff( against v\d+)?:$")
 ENCODED_MAIL = re.compile(rb"content-transfer-encoding:\s*(quoted-printable|base64)", re.IGNORECASE)
 BINARY_NOTICE = re.compile(rb"Binary files .* differ$")
 BINARY_BLOCK = re.compile(rb"(literal|delta) \d+$")
+# A letter gives the number of bytes, and then there are five characters for each four of them.
+BINARY_DATA = re.compile(rb"[A-Za-z](?:[!-~]{5})+$")
 # An empty file is added or removed with no hunks. These begin its ids, in SHA-1 and in SHA-256.
 EMPTY_FILE_IDS = re.compile(rb"index (0+\.\.(e69de29|473a0f4)|(e69de29|473a0f4)\w*\.\.0+$)")
 BLANKS = re.compile(rb"[ \t]+")
@@ -32,6 +34,18 @@ EDIT_HEADERS = (
     b"rename from ", b"rename to ", b"copy from ", b"copy to ",
 )
 BASE_HEADERS = (b"index ", b"similarity index ", b"dissimilarity index ")
+HEADER_PAIRS = (
+    (b"old mode ", b"new mode "), (b"rename from ", b"rename to "), (b"copy from ", b"copy to "),
+)
+
+# Parts of a diff that nobody would write as prose. This matches a line joined to the next one.
+DIFF_FRAGMENT = re.compile(
+    rb"(old|new|new file|deleted file) mode \d{6}\n"
+    rb"|(rename|copy) from .*\n(rename|copy) to "
+    rb"|GIT binary patch\n"
+    rb"|(literal|delta) \d+\n" + BINARY_DATA.pattern
+)
+OUTSIDE_DIFF = "this line looks like part of an edit, but belongs to no diff"
 
 # How many of the old and of the new file's lines each kind of line stands for. Some mailers strip
 # the space from an empty context line.
@@ -155,7 +169,11 @@ def _check_text(lines):
         raise lines.error("the mail has to be decoded first")
 
 
-def _skip_text_after_diff(lines):
+def _at_fragment(lines):
+    return DIFF_FRAGMENT.match(lines.peek() + b"\n" + lines.peek(1))
+
+
+def _skip_text_after_diff(lines, is_binary):
     """Skips to the next diff, or to where the mail goes on, and refuses what's left of an edit."""
     has_separator = False
     while not (_at_file(lines) or NEXT_PATCH.match(lines.peek()) or RANGE_DIFF.match(lines.peek())):
@@ -163,19 +181,28 @@ def _skip_text_after_diff(lines):
         if SIGNATURE.match(line) or (lines.follows_empty_line() and FOOTER.match(line)):
             # It could also be a removed line, so only the text that follows it ends the diff.
             has_separator = True
-        elif line.startswith((b"+", b"-")):
-            raise lines.error("this line looks like part of an edit, but belongs to no diff")
+        elif line.startswith((b"+", b"-") + EDIT_HEADERS) or _at_fragment(lines):
+            raise lines.error(OUTSIDE_DIFF)
         elif has_separator and line[:1] not in (b"", b" ", b"\\"):
             return
+        elif is_binary and BINARY_DATA.match(line):
+            raise lines.error(OUTSIDE_DIFF)
         if lines.at_end():
             return
         _check_text(lines)
         lines.take()
 
 
+def _check_pairs(lines, headers):
+    for pair in HEADER_PAIRS:
+        has_first, has_second = (any(line.startswith(half) for line in headers) for half in pair)
+        if has_first != has_second:
+            raise lines.error("the file's header is incomplete")
+
+
 def _read_file(lines):
     """Returns the names in the next file's diff, and a digest of that diff."""
-    names, headers, hunks, blob_ids = [], [], [], None
+    names, headers, hunks, blob_ids, is_binary = [], [], [], None, False
     if lines.peek().startswith(GIT_HEADER):
         names = [lines.take()]
         while lines.peek().startswith(EDIT_HEADERS + BASE_HEADERS):
@@ -184,6 +211,7 @@ def _read_file(lines):
                 headers.append(line)
             elif line.startswith(b"index "):
                 blob_ids = line
+        _check_pairs(lines, headers)
 
     if _at_file_names(lines):
         # A tab sets off the file's time.
@@ -194,6 +222,7 @@ def _read_file(lines):
         _check_end_of_hunks(lines)
     elif lines.peek() == b"GIT binary patch":
         headers.extend(_read_binary_blocks(lines))
+        is_binary = True
     elif blob_ids and BINARY_NOTICE.match(lines.peek()):
         # The patch leaves out the contents, so only their ids tell one edit from another.
         lines.take()
@@ -201,27 +230,31 @@ def _read_file(lines):
     elif not headers or (blob_ids and not EMPTY_FILE_IDS.match(blob_ids)):
         raise lines.error("expected the changes to a file")
 
+    _skip_text_after_diff(lines, is_binary)
     return names, _digest([_digest(names), _digest(headers), _digest(sorted(hunks))])
 
 
 def fingerprint(patch):
     """Returns 40 lowercase hex characters, or None if there's no diff. Raises BadPatch."""
     lines = _Lines(patch)
-    files, has_ended = [], False
+    files, has_ended, fragment = [], False, None
     while not lines.at_end():
         if _at_file(lines):
             if has_ended:
                 raise lines.error("the file holds more than one patch")
             files.append(_read_file(lines))
-            _skip_text_after_diff(lines)
         else:
             _check_text(lines)
+            if not fragment and _at_fragment(lines):
+                fragment = lines.error(OUTSIDE_DIFF)
             if NEXT_PATCH.match(lines.take()) and files:
                 has_ended = True
     if lines.unfinished.startswith((GIT_HEADER, b"@@")):
         raise lines.error("the patch is cut short")
     if not files:
         return None
+    if fragment:
+        raise fragment
 
     # Two diffs of one file stay in their order, since the second applies on top of the first.
     files.sort(key=lambda file: file[0])

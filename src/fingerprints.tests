@@ -134,6 +134,32 @@ test "an added or removed line that's outside every hunk is refused" {
   expect of_patch(diff + rest) == :refused("line {line_number}: {stray}")
 }
 
+test "a piece of git's header or of binary data is refused, wherever it is" {
+  piece = each(
+    "old mode 100644\n",
+    "deleted file mode 100755\n",
+    "rename from g\nrename to h\n",
+    "GIT binary patch\n",
+    "literal 0\nHcmV?d00001\n",
+  )
+
+  expect of_patch(piece + diff) == :refused("line 1: {stray}")
+  expect of_patch(diff + piece) == :refused("line 9: {stray}")
+  expect of_patch("{diff}-- \nAnn\n{piece}") == :refused("line 11: {stray}")
+  expect of_patch(piece) == :no_diff
+}
+
+test "half of a rename or of a change of mode is refused" {
+  half = each("old mode 100644", "new mode 100755", "rename from f", "copy to g")
+  expect of_patch("diff --git a/f b/g\n{half}\n")
+    == :refused("line 3: the file's header is incomplete")
+}
+
+test "a message can use the words of git's header" {
+  message = "Use the\nnew mode of work, and\nrename from now on. That's a\ndelta 5\nin all.\n"
+  expect are_same(diff, message + diff)
+}
+
 test "the rest of a mail can follow the diff" {
   rest = each(
     "--\n",
