@@ -26,6 +26,8 @@
 ## Other rules
 - A fingerprint covers file names as they're written (with `a/` and `b/`), modes, renames, copies and
   a missing final newline. It ignores the mail, times, `index` lines and the order of different files.
+- The one time that counts is a `+++` line's date of 1970-01-01 or the day before, since that's how
+  `diff -N` tells removing a file from emptying it.
 - Runs of spaces and tabs are collapsed in context lines too.
 - A binary file counts by its data, or by its `index` line if the patch leaves the data out.
 - If every line of a file ends in CR LF, those CRs are put down to mail. Any other CR is part of the edit.
@@ -39,8 +41,8 @@
   since it may be what's left of a hunk. That stops where the mail goes on: at the first ordinary text
   after a signature's `-- `, or after a line of a footer or MIME boundary (an empty line, then two
   dashes), and at a range-diff or the next mail or commit.
-- A patch is also refused for half of a rename, a copy or a change of mode, and for one of those or
-  binary data outside its diffs, even if it's quoted without indentation in the message.
+- A patch is also refused for half of a rename, a copy or a change of mode, and if one of those, binary
+  data or a hunk in another format is outside its diffs, even quoted without indentation in the message.
 - After a failed check the groups are still printed, with a warning, and the exit code is 1 even if a
   file was also refused. If the module crashes or gives a malformed answer, no groups are printed.
 - Shared fingerprints are printed first. Otherwise, groups and their patches are in order of name.

@@ -24,6 +24,8 @@ BINARY_NOTICE = re.compile(rb"Binary files .* differ$")
 BINARY_BLOCK = re.compile(rb"(literal|delta) \d+$")
 # A letter gives the number of bytes, and then there are five characters for each four of them.
 BINARY_DATA = re.compile(rb"[A-Za-z](?:[!-~]{5})+$")
+# diff -N dates a removed file at the start of 1970, in local time.
+REMOVED_FILE_TIME = re.compile(rb"[^\t]*\t(1970-01-01|1969-12-31) ")
 # An empty file is added or removed with no hunks. These begin its ids, in SHA-1 and in SHA-256.
 EMPTY_FILE_IDS = re.compile(rb"index (0+\.\.(e69de29|473a0f4)|(e69de29|473a0f4)\w*\.\.0+$)")
 BLANKS = re.compile(rb"[ \t]+")
@@ -42,6 +44,8 @@ HEADER_PAIRS = (
 DIFF_FRAGMENT = re.compile(
     rb"(old|new|new file|deleted file) mode \d{6}\n"
     rb"|(rename|copy) from .*\n(rename|copy) to "
+    rb"|\*{15}.*\n\*\*\* \d"  # A hunk of a context diff.
+    rb"|\d+(,\d+)?[acd]\d+(,\d+)?\n[<>]"  # A hunk of a plain diff.
     rb"|GIT binary patch\n"
     rb"|(literal|delta) \d+\n" + BINARY_DATA.pattern
 )
@@ -214,6 +218,8 @@ def _read_file(lines):
         _check_pairs(lines, headers)
 
     if _at_file_names(lines):
+        if REMOVED_FILE_TIME.match(lines.peek(1)):
+            headers.append(b"removed")
         # A tab sets off the file's time.
         names = [lines.take().partition(b"\t")[0] for _ in range(2)]
         hunks.append(_read_hunk(lines))

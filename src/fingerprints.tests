@@ -99,6 +99,16 @@ test "modes and renames count, but the rest of the file doesn't" {
   expect are_same(rename, rename.replace("90%", "95%"))
 }
 
+test "removing a file with diff -N isn't the same as emptying it" {
+  emptied = "--- a/f\n+++ b/f\t2020-01-01 10:00:00 +0000\n@@ -1 +0,0 @@\n-a\n"
+  removed = emptied.replace("2020-01-01 10:00:00 +0000", "1970-01-01 00:00:00 +0000")
+  expect not are_same(emptied, removed)
+  expect are_same(
+    removed,
+    removed.replace("1970-01-01 00:00:00 +0000", "1969-12-31 19:00:00 -0500"),
+  )
+}
+
 test "text with no diff has no fingerprint" {
   expect of_patch(each("", "Subject: [PATCH 0/2] Hello\n\n f.c | 2 +-\n-- \n")) == :no_diff
 }
@@ -147,6 +157,12 @@ test "a piece of git's header or of binary data is refused, wherever it is" {
   expect of_patch(diff + piece) == :refused("line 9: {stray}")
   expect of_patch("{diff}-- \nAnn\n{piece}") == :refused("line 11: {stray}")
   expect of_patch(piece) == :no_diff
+}
+
+test "another format of diff isn't passed over beside a unified one" {
+  other = each("*** a/g\n--- b/g\n***************\n*** 1 ****\n! a\n", "diff a/g b/g\n\n1c1\n< a\n")
+  expect of_patch(other + diff) == :refused("line 3: {stray}")
+  expect of_patch(other) == :no_diff
 }
 
 test "half of a rename or of a change of mode is refused" {

@@ -45,3 +45,10 @@ grep -qx '18 patches, 9 fingerprints, 9 shared' ../out
 # Each patch is followed by its second version.
 grep '^  0' ../out | sed 's/^  /  v2-/' > ../expected
 grep -A1 '^  0' ../out | grep '^  v2' | diff ../expected -
+
+# What git can put around the diffs is neither refused nor counted.
+git format-patch -q -v3 --attach -o ../patches moved
+git format-patch -q -v4 --no-signature --base=moved -o ../patches moved
+git format-patch -q -v5 --signature="$(printf 'Ann\n+1 555 0100')" -o ../patches moved
+"$PROGRAM" ../patches > ../out
+grep -qx '45 patches, 9 fingerprints, 9 shared' ../out
