@@ -13,6 +13,8 @@ pub type Answer =
 pub data Entry { name: List<u8>, answer: Answer }
 
 pub fn is_fingerprint(text: Str) -> Bool {
+  claim result == (text.size == 40 and every byte in text.bytes { "0123456789abcdef".has(byte) })
+
   text.size == 40 and text.bytes.all(byte => byte is '0'..='9' | 'a'..='f')
 }
 
@@ -40,6 +42,13 @@ pub fn ModuleError.message(self) -> Text {
 }
 
 pub fn of_patch(patch: [u8]) -> Answer {
+  claim if succeeds {
+    result.is_well_formed()
+      and any Fingerprinter.fingerprint_patch(given) returned reply {
+        given == patch and reply is :ok(answer) and answer == result
+      }
+  }
+
   // A broken guard is a panic, and so is a crash of the module's process.
   reply = tasks.isolated(() => Fingerprinter.fingerprint_patch(patch)) catch _ {
     fail ModuleError.bad_answer
@@ -54,6 +63,13 @@ pub fn of_patch(patch: [u8]) -> Answer {
 }
 
 pub fn of_folder(folder: grants.Readable) -> List<Entry> {
+  claim if succeeds {
+    result.all(entry => entry.answer.is_well_formed())
+      and any Fingerprinter.fingerprint_folder(_) returned reply {
+        reply is :ok(entries) and entries == result
+      }
+  }
+
   reply = tasks.isolated(() => Fingerprinter.fingerprint_folder(folder)) catch _ {
     fail ModuleError.bad_answer
   }

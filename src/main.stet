@@ -48,6 +48,26 @@ fn outcome_of(found: Survey) -> Outcome {
 }
 
 fn run(options: Options) -> Outcome {
+  claim never uses Stdout except [io.write_stdout]
+
+  // Nothing is printed but the report on the survey.
+  claim before io.write_stdout(output) {
+    any survey.of_folder(_) returned found {
+      output == groups.report(found.patches).bytes + ['\n'] + found.checks.report().bytes
+    }
+  }
+
+  claim io.write_stdout.calls.size <= 1
+
+  // Once there's a survey, it decides the exit code, unless its report couldn't be printed.
+  claim after survey.of_folder(_) returned _ { io.write_stdout called }
+  claim (result == :lost_output) == (io.write_stdout failed _)
+  claim every survey.of_folder(_) returned found {
+    result == :lost_output or result == outcome_of(found)
+  }
+
+  claim if result == :success { survey.of_folder returned _ }
+
   folder = grants.readable(options.folder.path())
   found = survey.of_folder(folder) catch e {
     return match e {

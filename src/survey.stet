@@ -3,7 +3,7 @@ import grants
 import io
 import system
 import ./checks { Checks }
-import ./fingerprints
+import ./fingerprints { Answer, Entry }
 import ./groups { Member }
 
 pub data Refusal { name: Text, reason: Text }
@@ -18,7 +18,35 @@ pub data Survey {
 // The module left out one of the folder's files, repeated one or made one up.
 pub type WrongFiles {}
 
-fn Survey.add(edit self, folder: grants.Readable, file: io.Entry, answer: fingerprints.Answer) {
+// How often the name appears among the patches, the skipped files and the refused ones together.
+spec fn Survey.mentions(self, name: Text) -> Int {
+  @patches.count(patch => patch.name == name)
+    + @skipped.count(skipped => skipped == name)
+    + @refused.count(refusal => refusal.name == name)
+}
+
+// What the module said of the file with this name.
+spec fn answer_for(entries: [Entry], name: Text) -> Answer? {
+  entries.first_where(entry => system.escaped_name(entry.name) == name.bytes)?.answer
+}
+
+// No file is lost, repeated or made up.
+pub spec fn Survey.has_each_once(self, files: [io.Entry]) -> Bool {
+  every name: Text { @mentions(name) == files.count(file => file.name == name) }
+}
+
+// Each file has the fingerprint, or the reason for having none, that the module gave for it.
+pub spec fn Survey.agrees_with(self, entries: [Entry]) -> Bool {
+  (every patch in @patches {
+    answer_for(entries, patch.name) is some(:fingerprint(text)) and text == patch.fingerprint
+  })
+    and (every name in @skipped { answer_for(entries, name) is some(:no_diff) })
+    and (every refusal in @refused {
+      answer_for(entries, refusal.name) is some(:refused(reason)) and reason == refusal.reason
+    })
+}
+
+fn Survey.add(edit self, folder: grants.Readable, file: io.Entry, answer: Answer) {
   name = file.name
   match answer {
     :fingerprint(fingerprint) => {
@@ -33,17 +61,49 @@ fn Survey.add(edit self, folder: grants.Readable, file: io.Entry, answer: finger
   }
 }
 
-pub fn of_folder(folder: grants.Readable) -> Survey {
-  files = folder.list(".")
-  entries = fingerprints.of_folder(folder)
-  answers = Map.of(entries, entry => (system.decode_file_name(entry.name), entry.answer))
+fn answers_by_name(entries: [Entry]) -> Map<Text, Answer> {
+  claim if succeeds {
+    every name, answer in result { answer_for(entries, name) == answer }
+  }
+
+  var answers = Map<Text, Answer>()
+  for at, entry in entries {
+    invariant every other: Text { answers.get(other) == answer_for(entries[..at], other) }
+
+    name = system.decode_file_name(entry.name)
+    if answers.has(name) { fail WrongFiles {} }
+    answers[name] = entry.answer
+  }
+
+  answers
+}
+
+fn of_files(folder: grants.Readable, files: [io.Entry], entries: [Entry]) -> Survey {
+  claim if succeeds { result.has_each_once(files) and result.agrees_with(entries) }
+
+  answers = answers_by_name(entries)
   if entries.size != files.size { fail WrongFiles {} }
 
   var survey = Survey { checks: Checks() }
-  for file in files {
+  for at, file in files {
+    invariant survey.has_each_once(files[..at]) and survey.agrees_with(entries)
+
     answer = answers.get(file.name) else fail WrongFiles {}
     survey.add(folder, file, answer)
   }
 
   survey
+}
+
+pub fn of_folder(folder: grants.Readable) -> Survey {
+  claim if succeeds {
+    any grants.Readable.list(_, _) returned files { result.has_each_once(files) }
+  }
+
+  claim if succeeds {
+    any fingerprints.of_folder(_) returned entries { result.agrees_with(entries) }
+  }
+
+  files = folder.list(".")
+  of_files(folder, files, fingerprints.of_folder(folder))
 }
