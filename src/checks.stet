@@ -43,6 +43,9 @@ fn Checks.add_failure(edit self, name: Str, reason: Str) {
 }
 
 fn Checks.try_rewrite(edit self, name: Str, original: Str, rewrite: Rewrite, rewritten: Patch) {
+  claim if fault returned some(_) { not @failures.is_empty() }
+  claim @failures.size >= (old @failures).size
+
   answer = fingerprints.of_patch(rewritten.contents())
   @tried.increment(rewrite)
   if fault(rewrite, original, answer) is some(reason) {
@@ -54,6 +57,9 @@ fn Checks.try_rewrite(edit self, name: Str, original: Str, rewrite: Rewrite, rew
 
 // Checks a file to which the module gave this fingerprint.
 pub fn Checks.check_patch(edit self, name: Str, contents: [u8], fingerprint: Str) {
+  claim if fault returned some(_) { not @failures.is_empty() }
+  claim @failures.size >= (old @failures).size
+
   patch = patches.parse(contents) catch e {
     @add_failure(name, "the module accepted the damaged hunk at line {e.line_number}")
     return

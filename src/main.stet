@@ -6,6 +6,7 @@ import cli
 import grants
 import io
 import system
+import ./checks
 import ./fingerprints { ModuleError }
 import ./groups
 import ./survey { Survey, WrongFiles }
@@ -23,14 +24,27 @@ table Outcome | exit_code: u8 {
 }
 
 // File names and the module's messages are other people's text, so control characters are escaped.
-fn warn(message: Str) { Log.line("patchprint: {system.unquoted_line(message)}") }
+fn warn(message: Str) {
+  claim Log.line called
+
+  Log.line("patchprint: {system.unquoted_line(message)}")
+}
 
 fn stop(outcome: Outcome, message: Str) -> Outcome {
   warn(message)
   outcome
 }
 
+// A warning began with this file's name.
+spec fn is_named(name: Text) -> Bool {
+  any warn(message) returned _ { name.bytes.is_prefix_of(message.bytes) }
+}
+
 fn warn_of_problems(found: Survey) {
+  claim every name in found.skipped { is_named(name) }
+  claim every refusal in found.refused { is_named(refusal.name) }
+  claim every failure in found.checks.failures { is_named(failure.name) }
+
   for name in found.skipped { warn("{name}: skipped, since it has no diff") }
   for refusal in found.refused { warn("{refusal.name}: {refusal.reason}") }
   for failure in found.checks.failures { warn("{failure.name}: check failed: {failure.reason}") }
@@ -67,6 +81,16 @@ fn run(options: Options) -> Outcome {
   }
 
   claim if result == :success { survey.of_folder returned _ }
+
+  // No groups are printed until the user has been told what they leave out.
+  claim before io.write_stdout(_) {
+    every survey.of_folder(_) returned found {
+      any warn_of_problems(told) returned _ { identical(told, found) }
+    }
+  }
+
+  // A wrong answer for a rewrite is never followed by success.
+  claim if checks.fault returned some(_) { result != :success }
 
   folder = grants.readable(options.folder.path())
   found = survey.of_folder(folder) catch e {
