@@ -1,4 +1,8 @@
 // Rewrites a patch in ways that leave its edit the same.
+import ./edits {
+  collapsed, ends_in_blank, has_same_frame, has_same_hunks, hunk_edit, is_same_edit,
+  is_space_or_tab, line_edit, with_runs_as,
+}
 import ./patches { Hunk, Line, LineNumber, Patch }
 
 fn is_blank(byte: u8) -> Bool { byte is ' ' | '\t' }
@@ -13,14 +17,20 @@ fn shifted(start: LineNumber, distance: Int) -> LineNumber {
   if start > distance { start - distance } else { start + distance }
 }
 
+// Every hunk has moved on both sides, and is otherwise the same.
+spec fn have_moved(before: [Hunk], after: [Hunk]) -> Bool {
+  after.size == before.size and every at, hunk in before {
+    after[at].lines == hunk.lines
+      and after[at].heading == hunk.heading
+      and after[at].old_start != hunk.old_start
+      and after[at].new_start != hunk.new_start
+  }
+}
+
 // Each hunk moves by a different amount, as after a rebase, and so do its old and new sides.
 fn shift_hunks(hunks: [Hunk]) -> List<Hunk> {
-  claim result.size == hunks.size
-  claim every at, hunk in hunks {
-    result[at].lines == hunk.lines
-      and result[at].old_start != hunk.old_start
-      and result[at].new_start != hunk.new_start
-  }
+  claim have_moved(hunks, result)
+  claim has_same_hunks(hunks, result)
 
   List.filled_by(hunks.size, at => Hunk {
     ..hunks[at],
@@ -30,32 +40,23 @@ fn shift_hunks(hunks: [Hunk]) -> List<Hunk> {
 }
 
 pub fn shift_line_numbers(take patch: Patch) -> Patch {
+  claim is_same_edit(old patch, result)
+  claim every at, file in (old patch).files { have_moved(file.hunks, result.files[at].hunks) }
+
   for edit file in patch.files { file.hunks = shift_hunks(file.hunks) }
   patch
 }
 
 pub fn reverse_hunks(take patch: Patch) -> Patch {
-  claim result.files.size == (old patch).files.size
-  claim every at, file in (old patch).files {
-    result.files[at].preamble == file.preamble and result.files[at].hunks == file.hunks.reversed()
-  }
+  claim is_same_edit(old patch, result)
+  claim every at, file in (old patch).files { result.files[at].hunks == file.hunks.reversed() }
 
   for edit file in patch.files { file.hunks.reverse() }
   patch
 }
 
-spec fn ends_in_blank(text: [u8]) -> Bool { text.last() is some(last) and is_blank(last) }
-
-// The text with one space for each run of blanks. Two lines are the same edit if these are equal.
-spec fn collapsed(text: [u8]) -> [u8] {
-  last = text.last() else return []
-  before = text[..text.size - 1]
-  if not is_blank(last) { return collapsed(before) + [last] }
-  if ends_in_blank(before) { collapsed(before) } else { collapsed(before) + [' '] }
-}
-
 proof fn a_run_is_one_space(text: [u8], run: [u8]) {
-  require not ends_in_blank(text) and run.size > 0 and run.all(is_blank)
+  require not ends_in_blank(text) and run.size > 0 and run.all(is_space_or_tab)
   claim collapsed(text + run) == collapsed(text) + [' ']
 
   if run.size > 1 { a_run_is_one_space(text, run[..run.size - 1]) }
@@ -63,12 +64,14 @@ proof fn a_run_is_one_space(text: [u8], run: [u8]) {
 
 fn with_blanks_as(text: [u8], run: [u8]) -> List<u8> {
   require run.size > 0 and run.all(is_blank)
+  claim result == with_runs_as(text, run)
   claim collapsed(result) == collapsed(text)
 
   var output = List<u8>()
   for at, byte in text {
     // The output so far is the same edit as the text so far.
     invariant collapsed(output) == collapsed(text[..at])
+    invariant output == with_runs_as(text[..at], run)
 
     if not is_blank(byte) {
       output.push(byte)
@@ -81,17 +84,49 @@ fn with_blanks_as(text: [u8], run: [u8]) -> List<u8> {
   output
 }
 
+// The changed lines have `run` in place of each run of blanks, and the rest of the hunk is the
+// same.
+spec fn is_respaced(before: Hunk, after: Hunk, run: [u8]) -> Bool {
+  (after.old_start, after.new_start) == (before.old_start, before.new_start)
+    and after.heading == before.heading
+    and after.lines.size == before.lines.size
+    and every at, line in before.lines {
+      after.lines[at].kind == line.kind
+        and after.lines[at].text
+          == if line.kind is :added | :removed { with_runs_as(line.text, run) } else { line.text }
+    }
+}
+
+spec fn are_respaced(before: [Hunk], after: [Hunk], run: [u8]) -> Bool {
+  after.size == before.size and every at, hunk in before { is_respaced(hunk, after[at], run) }
+}
+
+fn respace_hunk(edit hunk: Hunk, run: [u8]) {
+  require run.size > 0 and run.all(is_blank)
+  claim is_respaced(old hunk, hunk, run)
+  claim hunk_edit(hunk) == hunk_edit(old hunk)
+
+  for edit line in hunk.lines {
+    if is_changed(line) { line.text = with_blanks_as(line.text, run) }
+  }
+}
+
+fn respace_hunks(edit hunks: List<Hunk>, run: [u8]) {
+  require run.size > 0 and run.all(is_blank)
+  claim are_respaced(old hunks, hunks, run)
+  claim has_same_hunks(old hunks, hunks)
+
+  for edit hunk in hunks { respace_hunk(edit hunk, run) }
+}
+
 // Replaces each run of spaces and tabs in the changed lines with `run`.
 pub fn replace_blanks(take patch: Patch, run: [u8]) -> Patch {
   require run.size > 0 and run.all(is_blank)
-
-  for edit file in patch.files {
-    for edit hunk in file.hunks {
-      for edit line in hunk.lines {
-        if is_changed(line) { line.text = with_blanks_as(line.text, run) }
-      }
-    }
+  claim is_same_edit(old patch, result)
+  claim every at, file in (old patch).files {
+    are_respaced(file.hunks, result.files[at].hunks, run)
   }
 
+  for edit file in patch.files { respace_hunks(edit file.hunks, run) }
   patch
 }
