@@ -1,5 +1,6 @@
 // Checks the module by rewriting a patch, and asking for the fingerprint of each rewrite.
-import ./fingerprints { Answer }
+import ./edits
+import ./fingerprints { Answer, Fingerprinter }
 import ./patches { Patch }
 import ./rewrites
 import ./typos
@@ -43,6 +44,14 @@ fn Checks.add_failure(edit self, name: Str, reason: Str) {
 }
 
 fn Checks.try_rewrite(edit self, name: Str, original: Str, rewrite: Rewrite, rewritten: Patch) {
+  // The module is given the whole rewritten patch, and it's that answer that's judged.
+  claim before Fingerprinter.fingerprint_patch(given) { given == rewritten.written() }
+  claim if succeeds {
+    any fingerprints.of_patch(_) returned answer {
+      fault(rewrite, original, answer) is none or not @failures.is_empty()
+    }
+  }
+
   claim if fault returned some(_) { not @failures.is_empty() }
   claim @failures.size >= (old @failures).size
 
@@ -55,8 +64,32 @@ fn Checks.try_rewrite(edit self, name: Str, original: Str, rewrite: Rewrite, rew
   }
 }
 
+fn versions(patch: Patch, rewrite: Rewrite) -> List<Patch> {
+  claim every version in result {
+    edits.is_same_edit(patch, version) == (rewrite != :changed_character)
+  }
+
+  match rewrite {
+    :shifted_lines => [rewrites.shift_line_numbers(copy patch)]
+    :collapsed_blanks => [rewrites.replace_blanks(copy patch, " ")]
+    :widened_blanks => [rewrites.replace_blanks(copy patch, "\t  \t")]
+    :reordered_hunks => [rewrites.reverse_hunks(copy patch)]
+    :changed_character => typos.choose(patch).map(typo => typo.apply(copy patch))
+  }
+}
+
 // Checks a file to which the module gave this fingerprint.
 pub fn Checks.check_patch(edit self, name: Str, contents: [u8], fingerprint: Str) {
+  // A module is never blamed for a right answer: a rewrite is the same edit just if it's meant to
+  // be.
+  claim before Checks.try_rewrite(_, _, original, rewrite, rewritten) {
+    original == fingerprint
+      and patches.parse(contents) returns parsed
+      and rewritten != parsed
+      and edits.is_same_edit(parsed, rewritten) == (rewrite != :changed_character)
+  }
+
+  claim never uses Fingerprinter except [Checks.try_rewrite]
   claim if fault returned some(_) { not @failures.is_empty() }
   claim @failures.size >= (old @failures).size
 
@@ -66,16 +99,8 @@ pub fn Checks.check_patch(edit self, name: Str, contents: [u8], fingerprint: Str
   }
 
   for rewrite in Rewrite.all {
-    versions: List<Patch> = match rewrite {
-      :shifted_lines => [rewrites.shift_line_numbers(copy patch)]
-      :collapsed_blanks => [rewrites.replace_blanks(copy patch, " ")]
-      :widened_blanks => [rewrites.replace_blanks(copy patch, "\t  \t")]
-      :reordered_hunks => [rewrites.reverse_hunks(copy patch)]
-      :changed_character => typos.choose(patch).map(typo => typo.apply(copy patch))
-    }
-
     // A rewrite that changes nothing, as when there's only one hunk to reorder, would show nothing.
-    for version in versions {
+    for version in versions(patch, rewrite) {
       if version != patch { @try_rewrite(name, fingerprint, rewrite, version) }
     }
   }

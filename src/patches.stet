@@ -112,7 +112,29 @@ pub fn parse(contents: [u8]) -> Patch {
   Patch { files, trailer: text, has_crlf }
 }
 
+spec fn Line.written(self) -> [u8] { [@kind.mark] + @text + ['\n'] }
+
+// The header's counts are those of the lines below it.
+spec fn Hunk.written(self) -> [u8] {
+  old_count = @lines.count(line => line.kind is :context | :removed)
+  new_count = @lines.count(line => line.kind is :context | :added)
+  old_span = signed_decimal(@old_start) + [','] + signed_decimal(old_count)
+  new_span = signed_decimal(@new_start) + [','] + signed_decimal(new_count)
+  header = "@@ -".bytes + old_span + " +".bytes + new_span + " @@".bytes + @heading + ['\n']
+  header + @lines.flat_map(line => line.written())
+}
+
+spec fn FileDiff.written(self) -> [u8] { @preamble + @hunks.flat_map(hunk => hunk.written()) }
+
+// Each part of the patch, once and in order.
+pub spec fn Patch.written(self) -> [u8] {
+  unix_contents = @files.flat_map(file => file.written()) + @trailer
+  if @has_crlf { unix_contents.replace("\n", "\r\n") } else { unix_contents }
+}
+
 fn Hunk.write(self, edit output: List<u8>) {
+  claim output == old output + @written()
+
   old_count = @lines.sum(line => line.kind.old_lines)
   new_count = @lines.sum(line => line.kind.new_lines)
   output.extend("@@ -{@old_start},{old_count} +{@new_start},{new_count} @@")
@@ -126,6 +148,8 @@ fn Hunk.write(self, edit output: List<u8>) {
 }
 
 pub fn Patch.contents(self) -> List<u8> {
+  claim result == @written()
+
   var output = List<u8>()
   for file in @files {
     output.extend(file.preamble)

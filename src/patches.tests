@@ -58,3 +58,23 @@ test "a damaged patch is refused, or reads back the same" (position: u16, new_by
   patch = parse(contents) catch _ { return }
   expect parse(patch.contents()) == patch
 }
+
+type OneLine = List<u8> where not it.has('\n')
+type Few<T> = List<T> where 1 <= it.size <= 3
+data DrawnHunk { starts: (LineNumber, LineNumber), heading: OneLine, lines: List<(Kind, OneLine)> }
+
+// The rewrites are proved of a Patch, so this is what ties them to the bytes that the module reads.
+test "any patch reads back as it was written" (drawn: Few<Few<DrawnHunk>>, has_crlf: Bool) {
+  files = drawn.map(hunks => FileDiff {
+    preamble: names.bytes,
+    hunks: hunks.map(hunk => Hunk {
+      old_start: hunk.starts.0,
+      new_start: hunk.starts.1,
+      heading: hunk.heading,
+      lines: hunk.lines.map(((kind, text)) => Line { kind, text }),
+    }),
+  })
+
+  patch = Patch { files, trailer: "-- \n2.39.5\n".bytes, has_crlf }
+  expect parse(patch.contents()) == patch
+}

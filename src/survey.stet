@@ -47,6 +47,16 @@ pub spec fn Survey.agrees_with(self, entries: [Entry]) -> Bool {
 }
 
 fn Survey.add(edit self, folder: grants.Readable, file: io.Entry, answer: Answer) {
+  // A patch is checked before it's grouped, on its own contents and against its own fingerprint.
+  claim if succeeds and answer is :fingerprint(_) { Checks.check_patch returned _ }
+  claim before Checks.check_patch(_, checked, contents, fingerprint) {
+    checked == file.name
+      and (answer is :fingerprint(given) and given == fingerprint)
+      and any grants.Readable.read(_, opened, _) returned bytes {
+        opened == file.name and bytes == contents
+      }
+  }
+
   name = file.name
   match answer {
     :fingerprint(fingerprint) => {
