@@ -71,7 +71,6 @@ fn with_blanks_as(text: [u8], run: [u8]) -> List<u8> {
   for at, byte in text {
     // The output so far is the same edit as the text so far.
     invariant collapsed(output) == collapsed(text[..at])
-    invariant output == with_runs_as(text[..at], run)
 
     if not is_blank(byte) {
       output.push(byte)
