@@ -79,7 +79,16 @@ fn with_typo(text: [u8], offset: Size) -> List<u8> {
   changed
 }
 
+spec fn has_text(patch: Patch, kind: Kind) -> Bool {
+  any file in patch.files {
+    any hunk in file.hunks {
+      hunk.lines.any(line => line.kind == kind and not line.text.is_empty())
+    }
+  }
+}
+
 fn nonempty_lines(patch: Patch, kind: Kind) -> List<LinePosition> {
+  claim if has_text(patch, kind) { not result.is_empty() }
   claim every position in result {
     position.is_in(patch) and position.line_in(patch).kind == kind
   }
@@ -115,6 +124,9 @@ fn Pick.index(self, size: Size) -> Size {
 // time.
 pub fn choose(patch: Patch) -> List<Typo> {
   claim every typo in result { typo.is_in(patch) }
+
+  // If there's a character to change, one is chosen.
+  claim if has_text(patch, :added) or has_text(patch, :removed) { not result.is_empty() }
 
   var typos = List<Typo>()
   for kind in [Kind.added, Kind.removed] {
