@@ -179,6 +179,8 @@ def _at_fragment(lines):
 
 def _skip_text_after_diff(lines, is_binary):
     """Skips to the next diff, or to where the mail goes on, and refuses what's left of an edit."""
+    if lines.at_end() and not lines.unfinished:
+        return
     has_separator = False
     while not (_at_file(lines) or NEXT_PATCH.match(lines.peek()) or RANGE_DIFF.match(lines.peek())):
         line = lines.peek()
@@ -215,7 +217,8 @@ def _read_file(lines):
                 headers.append(line)
             elif line.startswith(b"index "):
                 blob_ids = line
-        _check_pairs(lines, headers)
+        if headers:
+            _check_pairs(lines, headers)
 
     if _at_file_names(lines):
         if REMOVED_FILE_TIME.match(lines.peek(1)):
