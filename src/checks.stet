@@ -52,6 +52,7 @@ fn Checks.try_rewrite(edit self, name: Str, original: Str, rewrite: Rewrite, rew
     }
   }
 
+  // A wrong answer is recorded, and the list of failures never shrinks.
   claim if fault returned some(_) { not @failures.is_empty() }
   claim @failures.size >= (old @failures).size
 
@@ -78,10 +79,20 @@ fn versions(patch: Patch, rewrite: Rewrite) -> List<Patch> {
   }
 }
 
+fn Checks.try_versions(edit self, name: Str, original: Str, rewrite: Rewrite, patch: Patch) {
+  claim if succeeds {
+    Checks.try_rewrite.calls.size == versions(patch, rewrite).count(version => version != patch)
+  }
+
+  // A rewrite that changes nothing, as when there's only one hunk to reorder, would show nothing.
+  for version in versions(patch, rewrite) {
+    if version != patch { @try_rewrite(name, original, rewrite, version) }
+  }
+}
+
 // Checks a file to which the module gave this fingerprint.
 pub fn Checks.check_patch(edit self, name: Str, contents: [u8], fingerprint: Str) {
-  // A module is never blamed for a right answer: a rewrite is the same edit just if it's meant to
-  // be.
+  // No check blames the module for a right answer, or passes by trying the patch unchanged.
   claim before Checks.try_rewrite(_, _, original, rewrite, rewritten) {
     original == fingerprint
       and patches.parse(contents) returns parsed
@@ -90,6 +101,15 @@ pub fn Checks.check_patch(edit self, name: Str, contents: [u8], fingerprint: Str
   }
 
   claim never uses Fingerprinter except [Checks.try_rewrite]
+
+  // No check is left out.
+  claim if succeeds and patches.parse(contents) succeeds {
+    every rewrite in Rewrite.all {
+      any Checks.try_versions(_, _, _, tried, _) returned _ { tried == rewrite }
+    }
+  }
+
+  // A wrong answer is recorded, and the list of failures never shrinks.
   claim if fault returned some(_) { not @failures.is_empty() }
   claim @failures.size >= (old @failures).size
 
@@ -98,12 +118,7 @@ pub fn Checks.check_patch(edit self, name: Str, contents: [u8], fingerprint: Str
     return
   }
 
-  for rewrite in Rewrite.all {
-    // A rewrite that changes nothing, as when there's only one hunk to reorder, would show nothing.
-    for version in versions(patch, rewrite) {
-      if version != patch { @try_rewrite(name, fingerprint, rewrite, version) }
-    }
-  }
+  for rewrite in Rewrite.all { @try_versions(name, fingerprint, rewrite, patch) }
 }
 
 // Checks a file in which the module found no diff.

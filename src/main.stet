@@ -81,6 +81,7 @@ fn run(options: Options) -> Outcome {
   }
 
   claim if result == :success { survey.of_folder returned _ }
+  claim survey.of_folder.calls.size == 1
 
   // No groups are printed until the user has been told what they leave out.
   claim before io.write_stdout(_) {
