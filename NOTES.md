@@ -12,6 +12,11 @@
   change between the same context lines is the same edit wherever it is in the file. That's most
   likely with patches that have no context (`-U0`). The function name after `@@` doesn't count,
   since a rebase can change it.
+- **What about damage that leaves a well-formed patch?** It gets the fingerprint of what's left, so
+  rule 2 can't hold for the edit that was meant. That covers a patch that's cut off between hunks or
+  files, a hunk's last line that a mailer wrapped, a first diff that lost all its headers and reads as
+  message, and leftover lines that read as a signature. Refusing those would refuse ordinary mail.
+- **Is "Only in" from `diff -r` part of the edit?** It isn't here, since `patch` does nothing for it.
 
 ## Rules that must always hold
 1. A patch keeps its fingerprint when its hunks' line numbers move, when runs of spaces and tabs in
