@@ -90,6 +90,7 @@ fn answers_by_name(entries: [Entry]) -> Map<Text, Answer> {
 
 fn of_files(folder: grants.Readable, files: [io.Entry], entries: [Entry]) -> Survey {
   claim if succeeds { result.has_each_once(files) and result.agrees_with(entries) }
+  claim if succeeds { Checks.check_patch.calls.size == result.patches.size }
 
   answers = answers_by_name(entries)
   if entries.size != files.size { fail WrongFiles {} }
