@@ -40,6 +40,12 @@ test "an empty context line may have lost its space" {
   expect are_same(diff.replace(" keep", " "), diff.replace(" keep", ""))
 }
 
+test "a hunk's own empty line doesn't begin a footer" {
+  last_line = each(" ", "")
+  expect of_patch("{names}@@ -1,2 +1,2 @@\n-a\n+b\n{last_line}\n--more\n")
+    == :refused("line 7: {stray}")
+}
+
 test "different edits have different fingerprints" {
   (part, replacement) = each(
     ("new line", "new lime"),
