@@ -1,6 +1,7 @@
 // Tries the real Python module on generated patches, against a plain model of "the same edit".
 import ./checks { Checks }
 import ./fingerprints
+import ./patches
 
 // There are few words, so that two lines often nearly match. Some look like parts of a diff.
 table Word | text: Str {
@@ -174,6 +175,19 @@ test "a damaged patch is refused, or else passes the checks" (
   size: u8?,
 ) {
   expect failures(damaged(patch_text(files), insertions, size)) == []
+}
+
+// Drawn damage seldom lands just where a hunk ends, so this tries every way that one can.
+test "the answer doesn't depend on how a hunk is written out, whatever follows it" {
+  (last_line, counts) = each(("", "-1 +1"), (" ", "-1 +1"), ("+", "-0,0 +1"), ("-", "-1 +0,0"))
+  for first in stray_lines {
+    for second in stray_lines {
+      contents = "--- a/one\n+++ b/one\n@@ {counts} @@\n{last_line}\n{first}\n{second}\n"
+      patch = patches.parse(contents) catch _ { continue }
+      expect fingerprints.of_patch(patch.contents()) == fingerprints.of_patch(contents)
+      expect failures(contents) == []
+    }
+  }
 }
 
 // A signature, a footer or another mail may begin here, and those can hold any text.
