@@ -90,9 +90,6 @@ class _Lines:
         self._at += 1
         return self._lines[self._at - 1]
 
-    def follows_empty_line(self):
-        return self._at > 0 and not self._lines[self._at - 1]
-
     def error(self, reason, ahead=0):
         return BadPatch("line %d: %s" % (self._at + ahead + 1, reason))
 
@@ -181,10 +178,11 @@ def _skip_text_after_diff(lines, is_binary):
     """Skips to the next diff, or to where the mail goes on, and refuses what's left of an edit."""
     if lines.at_end() and not lines.unfinished:
         return
-    has_separator = False
+    # Binary data ends with an empty line. One that ends a hunk is context, and sets nothing off.
+    has_separator, follows_empty_line = False, is_binary
     while not (_at_file(lines) or NEXT_PATCH.match(lines.peek()) or RANGE_DIFF.match(lines.peek())):
         line = lines.peek()
-        if SIGNATURE.match(line) or (lines.follows_empty_line() and FOOTER.match(line)):
+        if SIGNATURE.match(line) or (follows_empty_line and FOOTER.match(line)):
             # It could also be a removed line, so only the text that follows it ends the diff.
             has_separator = True
         elif line.startswith((b"+", b"-") + EDIT_HEADERS) or _at_fragment(lines):
@@ -196,7 +194,7 @@ def _skip_text_after_diff(lines, is_binary):
         if lines.at_end():
             return
         _check_text(lines)
-        lines.take()
+        follows_empty_line = not lines.take()
 
 
 def _check_pairs(lines, headers):
