@@ -232,6 +232,13 @@ test "a binary file counts by its data, or else by the ids of its contents" {
   expect of_patch(blocks.trim()) == :refused("line 8: the patch is cut short")
 }
 
+test "binary data that lost its last empty line doesn't swallow what follows" {
+  data_lines = "GIT binary patch\nliteral 2\nJcmZQz0ssI600RI3\n"
+  rest = each("diff --git a/f.c b/f.c\n{diff}\n", "-- \n2.39.5\n\n")
+  expect of_patch("diff --git a/x b/x\nindex 1234567..89abcde 100644\n{data_lines}{rest}")
+    == :refused("line 6: expected a binary file's data")
+}
+
 test "only an empty file can be added or removed with no hunks" {
   patch = each(
     "diff --git a/x b/x\nnew file mode 100644\nindex 0000000..e69de29\n",
