@@ -1,5 +1,5 @@
 // Damages each line of each kind of diff, in each of many ways, and tries the real Python module on
-// the result. It has to refuse the patch, or else count all that's left of the edit.
+// the result. It has to refuse the patch, or else count all that's left of the edit and no more.
 import ./fingerprints
 
 const hunks = """
@@ -68,7 +68,9 @@ const binary = """
 
   """
 
-const other_file = ["diff --git a/z b/z", "--- a/z", "+++ b/z", "@@ -0,0 +1 @@", "+other"]
+const diffs = [hunks, plain_hunk, mode_and_rename, copy_and_hunk, empty_file, binary]
+
+const other_file = "diff --git a/z b/z\n--- a/z\n+++ b/z\n@@ -0,0 +1 @@\n+other"
 
 data Line { text: Text, is_edit: Bool = false }
 
@@ -76,6 +78,17 @@ data Line { text: Text, is_edit: Bool = false }
 fn is_edit(text: Str) -> Bool {
   framing = [" ", "@@ ", "diff ", "index ", "similarity ", "GIT ", "literal "]
   not text.is_empty() and not framing.any(start => text.starts_with(start))
+}
+
+fn lines_of(diff: Str) -> List<Line> {
+  diff.split('\n').map(text => Line { text, is_edit: is_edit(text) })
+}
+
+// The diff by itself, before another file's and after it.
+fn placed(diff: Str) -> List<List<Line>> {
+  own = lines_of(diff)
+  other = lines_of(other_file)
+  [own, own + other, other + own]
 }
 
 type Damage = remove | repeat | garble | indent | cut_after | insert(Text)
@@ -132,13 +145,11 @@ fn passed_over(lines: [Line], signature: Str) -> List<Text> {
 }
 
 test "no single damaged line hides part of an edit" {
-  diff = each(hunks, plain_hunk, mode_and_rename, copy_and_hunk, empty_file, binary)
+  diff = each(diffs)
   signature = each("", "-- \n2.39.5\n")
-  own = diff.split('\n').map(text => Line { text, is_edit: is_edit(text) })
-  other = other_file.map(text => Line { text, is_edit: is_edit(text) })
 
   var hidden = List<(Damage, Int, List<Text>)>()
-  for lines in [own, own + other, other + own] {
+  for lines in placed(diff) {
     expect answer_for(lines, signature) is :fingerprint(_) and passed_over(lines, signature) == []
     for damage in damages {
       for at in 0..lines.size {
@@ -149,4 +160,26 @@ test "no single damaged line hides part of an edit" {
   }
 
   expect hidden == []
+}
+
+// The same lines as they'd be after a rebase.
+fn rebased(take lines: List<Line>) -> List<Line> {
+  for edit line in lines { line.text = line.text.replace("@@ -", "@@ -1") }
+  lines
+}
+
+test "no single damaged line makes a line number or the signature count" {
+  var counted = List<(Damage, Int)>()
+  for lines in placed(each(diffs)) {
+    for damage in damages {
+      for at in 0..lines.size {
+        sent = damaged(lines, damage, at)
+        if answer_for(sent, "-- \n2.39.5\n\n") != answer_for(rebased(sent), "-- \n2.46.0\n\n") {
+          counted.push((damage, at))
+        }
+      }
+    }
+  }
+
+  expect counted == []
 }
