@@ -138,7 +138,11 @@ def _read_binary_blocks(lines):
     if not BINARY_BLOCK.match(lines.peek()):
         raise lines.error("expected a binary file's data")
     while BINARY_BLOCK.match(lines.peek()):
-        body.extend(iter(lines.take, b""))
+        body.append(lines.take())
+        while BINARY_DATA.match(lines.peek()):
+            body.append(lines.take())
+        if lines.take():
+            raise lines.error("expected a binary file's data", ahead=-1)
     return body
 
 

@@ -135,7 +135,7 @@ fn passed_over(lines: [Line], signature: Str) -> List<Text> {
   for at, line in lines {
     if not line.is_edit { continue }
     var altered = copy lines
-    altered[at].text.push('0')
+    altered[at].text.add("00000")  // Binary data comes in fives.
     if not (answer_for(altered, signature) is :fingerprint(text) and text != original) {
       missed.push(line.text)
     }
