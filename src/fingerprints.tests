@@ -221,6 +221,27 @@ test "what can't be read in full is refused, and not fingerprinted in part" {
   expect of_patch(patch) == :refused(reason)
 }
 
+const unsaid = "the patch doesn't say how this file changes"
+
+test "a change that's only mentioned beside the diffs is refused" {
+  notice = each(
+    "Submodule lib 1234567..89abcde:\n  > Mend g\n",
+    "Submodule lib 1234567...89abcde (commits not present)\n",
+    "Submodule lib contains modified content\n",
+    "Symbolic links a/g and b/g differ\n",
+    "File a/g is a directory while file b/g is a regular file\n",
+    "Files a/g and b/g differ\n",
+    "Binary files a/g and b/g differ\r\n",
+  )
+
+  expect of_patch(diff + notice) == :refused("line 9: {unsaid}")
+  expect of_patch(notice + diff) == :refused("line 1: {unsaid}")
+  expect of_patch("Subject: Mend\n---\n{notice}{diff}") == :refused("line 3: {unsaid}")
+
+  // People paste these into their messages.
+  expect are_same(diff, "Subject: Mend\n\n{notice}---\n{diff}")
+}
+
 test "a binary file counts by its data, or else by the ids of its contents" {
   header = "diff --git a/x b/x\nindex 1234567..89abcde 100644\n"
   notice = "{header}Binary files a/x and b/x differ\n"
