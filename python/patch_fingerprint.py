@@ -21,6 +21,12 @@ FOOTER = re.compile(rb"--(?!- \S)")
 RANGE_DIFF = re.compile(rb"Range-diff( against v\d+)?:$")
 ENCODED_MAIL = re.compile(rb"content-transfer-encoding:\s*(quoted-printable|base64)", re.IGNORECASE)
 BINARY_NOTICE = re.compile(rb"Binary files .* differ$")
+# diff and git put one of these in place of a change that they don't write out.
+CHANGE_NOTICE = re.compile(
+    rb"(Files|Binary files|Symbolic links) (?=.* and ).* differ\r?$"
+    rb"|File .* is a [a-z ]{1,30} while file "
+    rb"|Submodule .* ([0-9a-f]{4,64}\.\.|contains \w+ content)"
+)
 BINARY_BLOCK = re.compile(rb"(literal|delta) \d+$")
 # A letter gives the number of bytes, and then there are five characters for each four of them.
 BINARY_DATA = re.compile(rb"[A-Za-z](?:[!-~]{5})+$")
@@ -50,6 +56,7 @@ DIFF_FRAGMENT = re.compile(
     rb"|(literal|delta) \d+\n" + BINARY_DATA.pattern
 )
 OUTSIDE_DIFF = "this line looks like part of an edit, but belongs to no diff"
+ONLY_MENTIONED = "the patch doesn't say how this file changes"
 
 # How many of the old and of the new file's lines each kind of line stands for. Some mailers strip
 # the space from an empty context line.
@@ -198,6 +205,8 @@ def _skip_text_after_diff(lines, is_binary):
         if lines.at_end():
             return
         _check_text(lines)
+        if CHANGE_NOTICE.match(line):
+            raise lines.error(ONLY_MENTIONED)
         follows_empty_line = not lines.take()
 
 
@@ -248,7 +257,7 @@ def _read_file(lines):
 def fingerprint(patch):
     """Returns 40 lowercase hex characters, or None if there's no diff. Raises BadPatch."""
     lines = _Lines(patch)
-    files, has_ended, fragment = [], False, None
+    files, has_ended, fragment, notice = [], False, None, None
     while not lines.at_end():
         if _at_file(lines):
             if has_ended:
@@ -258,14 +267,18 @@ def fingerprint(patch):
             _check_text(lines)
             if not fragment and _at_fragment(lines):
                 fragment = lines.error(OUTSIDE_DIFF)
+            if not notice and CHANGE_NOTICE.match(lines.peek()):
+                notice = lines.error(ONLY_MENTIONED)
+            elif lines.peek() == b"---" and not files:
+                notice = None  # The message ends here, so it was only quoted.
             if NEXT_PATCH.match(lines.take()) and files:
                 has_ended = True
     if lines.unfinished.startswith((GIT_HEADER, b"@@")):
         raise lines.error("the patch is cut short")
     if not files:
         return None
-    if fragment:
-        raise fragment
+    if fragment or notice:
+        raise fragment or notice
 
     # Two diffs of one file stay in their order, since the second applies on top of the first.
     files.sort(key=lambda file: file[0])

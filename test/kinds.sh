@@ -31,11 +31,12 @@ make_folder() {
   make_file "$2" "$1/$name" "$1"
 }
 
-# Saves a patch in the folder $1, unless it says nothing of the file.
+# Saves a patch in the folder $1, unless it says nothing of the file. "Only in" isn't part of the
+# edit, as NOTES.md says.
 save_patch() {
   mkdir -p "patches/$1"
   cat > patch
-  if grep -qF "$name" patch; then mv patch "patches/$1/$name"; fi
+  if grep -v '^Only in ' patch | grep -qF "$name"; then mv patch "patches/$1/$name"; fi
 }
 
 tree_of() {
