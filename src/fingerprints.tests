@@ -105,6 +105,15 @@ test "modes and renames count, but the rest of the file doesn't" {
   expect are_same(rename, rename.replace("90%", "95%"))
 }
 
+test "git's header keeps its file when another file's plain diff follows" {
+  header = each(
+    "diff --git a/g b/g\nold mode 100644\nnew mode 100755\n",
+    "diff --git a/g b/g\nnew file mode 100644\nindex 0000000..e69de29\n",
+  )
+
+  expect not are_same(header + diff, header.replace("/g", each("/h", "/f.c")) + diff)
+}
+
 test "removing a file with diff -N isn't the same as emptying it" {
   emptied = "--- a/f\n+++ b/f\t2020-01-01 10:00:00 +0000\n@@ -1 +0,0 @@\n-a\n"
   removed = emptied.replace("2020-01-01 10:00:00 +0000", "1970-01-01 00:00:00 +0000")
