@@ -37,6 +37,12 @@ const mode_and_rename = """
   rename to h
   """
 
+const mode_alone = """
+  diff --git a/m b/m
+  old mode 100644
+  new mode 100755
+  """
+
 const copy_and_hunk = """
   diff --git a/i b/j
   similarity index 90%
@@ -68,7 +74,7 @@ const binary = """
 
   """
 
-const diffs = [hunks, plain_hunk, mode_and_rename, copy_and_hunk, empty_file, binary]
+const diffs = [hunks, plain_hunk, mode_and_rename, mode_alone, copy_and_hunk, empty_file, binary]
 
 const other_file = "diff --git a/z b/z\n--- a/z\n+++ b/z\n@@ -0,0 +1 @@\n+other"
 
@@ -182,4 +188,27 @@ test "no single damaged line makes a line number or the signature count" {
   }
 
   expect counted == []
+}
+
+// The same diff, of a file in another folder.
+fn elsewhere(diff: Str, folder: Str) -> Text {
+  var moved: Text = diff
+  for before in [" a/", " b/", " from ", " to "] {
+    moved = moved.replace(before, "{before}{folder}/")
+  }
+
+  moved
+}
+
+test "whichever two kinds of diff are side by side, each counts with its own file" {
+  var prints = Set<Text>()
+  first = each(diffs)
+  second = each(diffs)
+  for (one, other) in [("p", "q"), ("r", "q"), ("p", "r")] {
+    patch = "{elsewhere(first, one)}\n{elsewhere(second, other)}\n"
+    :fingerprint(text) = fingerprints.of_patch(patch) else panic("it was refused")
+    prints.add(text)
+  }
+
+  expect prints.size == 3
 }
