@@ -11,6 +11,7 @@ import os
 import re
 
 GIT_HEADER = b"diff --git "
+NO_FILE = b"/dev/null"
 HUNK_HEADER = re.compile(rb"@@ -\d{1,18}(?:,(\d{1,18}))? \+\d{1,18}(?:,(\d{1,18}))? @@")
 ANY_HUNK_HEADER = re.compile(rb"@@+ -")
 NEXT_PATCH = re.compile(rb"From |commit [0-9a-f]{7}")
@@ -217,6 +218,14 @@ def _check_pairs(lines, headers):
             raise lines.error("the file's header is incomplete")
 
 
+def _has_same_names(git_header, names):
+    old, new = (name[len(b"--- "):] for name in names)
+    return (
+        (old == NO_FILE or git_header.startswith(GIT_HEADER + old + b" "))
+        and (new == NO_FILE or git_header.endswith(b" " + new))
+    )
+
+
 def _read_file(lines):
     """Returns the names in the next file's diff, and a digest of that diff."""
     names, headers, hunks, blob_ids, is_binary = [], [], [], None, False
@@ -232,10 +241,15 @@ def _read_file(lines):
             _check_pairs(lines, headers)
 
     if _at_file_names(lines):
-        if REMOVED_FILE_TIME.match(lines.peek(1)):
-            headers.append(b"removed")
         # A tab sets off the file's time.
-        names = [lines.take().partition(b"\t")[0] for _ in range(2)]
+        hunk_names = [lines.peek(at).partition(b"\t")[0] for at in range(2)]
+        if headers and not _has_same_names(names[0], hunk_names):
+            # Git's header may be all of one file's diff, and these the hunks of another.
+            headers.append(names[0])
+        names = hunk_names
+        lines.take()
+        if REMOVED_FILE_TIME.match(lines.take()):
+            headers.append(b"removed")
         hunks.append(_read_hunk(lines))
         while lines.peek().startswith(b"@@ -"):
             hunks.append(_read_hunk(lines))
