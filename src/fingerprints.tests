@@ -124,6 +124,18 @@ test "removing a file with diff -N isn't the same as emptying it" {
   )
 }
 
+test "a removed file's date can be in the older form" {
+  emptied = "--- a/f\n+++ b/f\tTue Jan  7 10:00:00 2020\n@@ -1 +0,0 @@\n-a\n"
+  expect not are_same(
+    emptied,
+    emptied.replace("Tue Jan  7 10:00:00 2020", "Thu Jan  1 00:00:00 1970"),
+  )
+}
+
+test "a file that's dated 1970 but keeps some lines isn't removed" {
+  expect are_same(diff, diff.replace("f.c\n", "f.c\t1970-01-01 00:00:01.000000000 +0000\n"))
+}
+
 test "text with no diff has no fingerprint" {
   expect of_patch(each("", "Subject: [PATCH 0/2] Hello\n\n f.c | 2 +-\n-- \n")) == :no_diff
 }
