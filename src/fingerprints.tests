@@ -136,6 +136,40 @@ test "a file that's dated 1970 but keeps some lines isn't removed" {
   expect are_same(diff, diff.replace("f.c\n", "f.c\t1970-01-01 00:00:01.000000000 +0000\n"))
 }
 
+// What can follow a file's name, and whether it says that there's no such file.
+const stamps = [
+  ("", false),
+  ("\t2020-01-07 10:00:00.000000000 +0000", false),
+  ("\t1970-01-10 00:00:00.000000000 +0000", false),
+  ("\tWed Jan  1 00:00:00 2020", false),
+  ("\tThu Dec 31 00:00:00 1970", false),
+  ("\t(working copy)", false),
+  ("\t1970-01-01 00:00:00.000000000 +0000", true),
+  ("\t1970-01-01 14:00:00.000000000 +1400", true),
+  ("\t1969-12-31 19:00:00 -0500", true),
+  ("\tThu Jan  1 00:00:00 1970", true),
+  ("\tThu Jan 01 01:00:00 1970 +0100", true),
+  ("\tWed Dec 31 19:00:00 1969", true),
+  ("\t(nonexistent)", true),
+]
+
+test "a time matters only if it says that the file is gone, and no line is left" {
+  (hunks, leaves_lines) = each(
+    ("@@ -1 +0,0 @@\n-a\n", false),
+    ("@@ -1,2 +0,0 @@\n-a\n-b\n\\ No newline\n", false),
+    ("@@ -1,2 +1 @@\n-a\n b\n", true),
+    ("@@ -1 +1 @@\n-a\n+b\n", true),
+    ("@@ -1 +0,0 @@\n-a\n{second_hunk}", true),
+  )
+
+  (stamp, is_gone) = each(stamps)
+  (other_stamp, is_other_gone) = each(stamps)
+  expect are_same(
+    "--- a/f\n+++ b/f{stamp}\n{hunks}",
+    "--- a/f{stamp}\n+++ b/f{other_stamp}\n{hunks}",
+  ) == (leaves_lines or is_gone == is_other_gone)
+}
+
 test "text with no diff has no fingerprint" {
   expect of_patch(each("", "Subject: [PATCH 0/2] Hello\n\n f.c | 2 +-\n-- \n")) == :no_diff
 }
