@@ -31,8 +31,12 @@ CHANGE_NOTICE = re.compile(
 BINARY_BLOCK = re.compile(rb"(literal|delta) \d+$")
 # A letter gives the number of bytes, and then there are five characters for each four of them.
 BINARY_DATA = re.compile(rb"[A-Za-z](?:[!-~]{5})+$")
-# diff -N dates a removed file at the start of 1970, in local time.
-REMOVED_FILE_TIME = re.compile(rb"[^\t]*\t(1970-01-01|1969-12-31) ")
+# diff -N dates a removed file at the start of 1970, in local time. Subversion uses a word.
+REMOVED_FILE_TIME = re.compile(
+    rb"[^\t]*\t((1970-01-01|1969-12-31) "
+    rb"|Thu Jan [ 0]?1 \S+ 1970|Wed Dec 31 \S+ 1969"
+    rb"|\(nonexistent\))"
+)
 # An empty file is added or removed with no hunks. These begin its ids, in SHA-1 and in SHA-256.
 EMPTY_FILE_IDS = re.compile(rb"index (0+\.\.(e69de29|473a0f4)|(e69de29|473a0f4)\w*\.\.0+$)")
 BLANKS = re.compile(rb"[ \t]+")
@@ -112,7 +116,7 @@ def _digest(parts):
 
 
 def _read_hunk(lines):
-    """Returns the digest of the next hunk."""
+    """Returns the lines of the next hunk, as they count in the fingerprint."""
     header = HUNK_HEADER.match(lines.peek())
     if not header:
         raise lines.error("expected a hunk's header")
@@ -137,7 +141,11 @@ def _read_hunk(lines):
         if lines.peek().startswith(b"\\"):
             lines.take()
             body.append(b"\\")
-    return _digest(body)
+    return body
+
+
+def _leaves_no_lines(hunks):
+    return not any(line.startswith((b" ", b"+")) for hunk in hunks for line in hunk)
 
 
 def _read_binary_blocks(lines):
@@ -248,12 +256,13 @@ def _read_file(lines):
             headers.append(names[0])
         names = hunk_names
         lines.take()
-        if REMOVED_FILE_TIME.match(lines.take()):
-            headers.append(b"removed")
+        is_dated_as_removed = REMOVED_FILE_TIME.match(lines.take())
         hunks.append(_read_hunk(lines))
         while lines.peek().startswith(b"@@ -"):
             hunks.append(_read_hunk(lines))
         _check_end_of_hunks(lines)
+        if is_dated_as_removed and _leaves_no_lines(hunks):
+            headers.append(b"removed")
     elif lines.peek() == b"GIT binary patch":
         headers.extend(_read_binary_blocks(lines))
         is_binary = True
@@ -265,7 +274,7 @@ def _read_file(lines):
         raise lines.error("expected the changes to a file")
 
     _skip_text_after_diff(lines, is_binary)
-    return names, _digest([_digest(names), _digest(headers), _digest(sorted(hunks))])
+    return names, _digest([_digest(names), _digest(headers), _digest(sorted(map(_digest, hunks)))])
 
 
 def fingerprint(patch):
