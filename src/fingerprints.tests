@@ -232,6 +232,11 @@ test "half of a rename or of a change of mode is refused" {
     == :refused("line 3: the file's header is incomplete")
 }
 
+test "a rename that's cut off above its hunks isn't taken for a plain rename" {
+  rename = "diff --git a/f b/g\nsimilarity index 90%\nrename from f\nrename to g\n"
+  expect of_patch(rename) == :refused("line 5: expected the changes to a file")
+}
+
 test "a message can use the words of git's header" {
   message = "Use the\nnew mode of work, and\nrename from now on. That's a\ndelta 5\nin all.\n"
   expect are_same(diff, message + diff)
