@@ -212,3 +212,39 @@ test "whichever two kinds of diff are side by side, each counts with its own fil
 
   expect prints.size == 3
 }
+
+// What git writes for each mix of a change of mode, a rename or a copy, and an edit.
+fn whole_git_diffs() -> List<Text> {
+  var wholes = List<Text>()
+  for mode in ["", "old mode 100644\nnew mode 100755\n"] {
+    for name in ["f", "g"] {
+      start = "diff --git a/f b/{name}\n{mode}"
+      changes = "index 1234567..89abcde\n--- a/f\n+++ b/{name}\n@@ -1 +1 @@\n-old\n+new\n"
+      if name == "f" {
+        wholes.extend([start + changes, "{start}dissimilarity index 100%\n{changes}"])
+        if not mode.is_empty() { wholes.push(start) }
+        continue
+      }
+
+      for verb in ["rename", "copy"] {
+        names = "{verb} from f\n{verb} to g\n"
+        wholes.push("{start}similarity index 100%\n{names}")
+        wholes.push("{start}similarity index 90%\n{names}{changes}")
+      }
+    }
+  }
+
+  wholes
+}
+
+test "a diff that's cut at any byte passes for another only if it is that one" {
+  wholes = whole_git_diffs()
+  answers = wholes.map(whole => fingerprints.of_patch(whole))
+  expect answers.all(answer => answer is :fingerprint(_))
+  for whole in wholes {
+    for size in 0..whole.size {
+      left = whole.first_bytes(size)
+      if answers.has(fingerprints.of_patch(left)) { expect wholes.has(left) }
+    }
+  }
+}
