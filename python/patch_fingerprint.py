@@ -237,6 +237,7 @@ def _has_same_names(git_header, names):
 def _read_file(lines):
     """Returns the names in the next file's diff, and a digest of that diff."""
     names, headers, hunks, blob_ids, is_binary = [], [], [], None, False
+    promises_changes = False
     if lines.peek().startswith(GIT_HEADER):
         names = [lines.take()]
         while lines.peek().startswith(EDIT_HEADERS + BASE_HEADERS):
@@ -245,6 +246,9 @@ def _read_file(lines):
                 headers.append(line)
             elif line.startswith(b"index "):
                 blob_ids = line
+                promises_changes |= not EMPTY_FILE_IDS.match(line)
+            else:
+                promises_changes |= not line.startswith(b"similarity index 100%")
         if headers:
             _check_pairs(lines, headers)
 
@@ -270,8 +274,10 @@ def _read_file(lines):
         # The patch leaves out the contents, so only their ids tell one edit from another.
         lines.take()
         headers.append(blob_ids)
-    elif not headers or (blob_ids and not EMPTY_FILE_IDS.match(blob_ids)):
+    elif promises_changes or not headers:
         raise lines.error("expected the changes to a file")
+    elif lines.at_end() and lines.unfinished:
+        raise lines.error("the patch is cut short")
 
     _skip_text_after_diff(lines, is_binary)
     return names, _digest([_digest(names), _digest(headers), _digest(sorted(map(_digest, hunks)))])

@@ -100,9 +100,11 @@ test "modes and renames count, but the rest of the file doesn't" {
   expect not are_same(mode, mode.replace("755", "600"))
   expect not are_same(mode, mode.replace("/f", "/g"))
 
-  rename = "diff --git a/f b/g\nsimilarity index 90%\nrename from f\nrename to g\n"
+  rename = "diff --git a/f b/g\nsimilarity index 100%\nrename from f\nrename to g\n"
   expect not are_same(rename, rename.replace("rename", "copy"))
-  expect are_same(rename, rename.replace("90%", "95%"))
+
+  edited = "{rename}--- a/f\n+++ b/g\n{first_hunk}"
+  expect are_same(edited.replace("100%", "90%"), edited.replace("100%", "95%"))
 }
 
 test "git's header keeps its file when another file's plain diff follows" {
