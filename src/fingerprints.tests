@@ -78,6 +78,12 @@ test "two diffs of one file count in their order" {
   expect not are_same("{names}{first_hunk}{names}{undo}", "{names}{undo}{names}{first_hunk}")
 }
 
+test "two diffs of one file count in their order, even if their backups have different names" {
+  first = "--- f.orig\n+++ f\n@@ -1 +1 @@\n-a\n+b\n"
+  second = "--- f~\n+++ f\n@@ -1 +1 @@\n-b\n+a\n"
+  expect not are_same(first + second, second + first)
+}
+
 test "a missing final newline counts, in any language" {
   hunk = "{names}@@ -1 +1 @@\n"
   expect not are_same("{hunk}-a\n+a\n", "{hunk}-a\n+a\n\\ No newline\n")
