@@ -28,7 +28,7 @@ type Few<T> = List<T> where 1 <= it.size <= 3
 
 data Line { mark: Mark, pieces: List<Piece> }
 data Hunk { start: u16, lines: Few<Line> }
-data File { name: Name, hunks: Few<Hunk> }
+data File { old_name: Name, name: Name, hunks: Few<Hunk> }
 type Name = one | two
 
 fn Piece.bytes(self) -> List<u8> {
@@ -43,7 +43,7 @@ fn Line.text(self) -> List<u8> { @pieces.flat_map(piece => piece.bytes()) }
 fn patch_text(files: [File]) -> List<u8> {
   var text = concat(["Subject: [PATCH] Something\n\n"])
   for file in files {
-    text.extend("--- a/{file.name}\n+++ b/{file.name}\n")
+    text.extend("--- a/{file.old_name}\n+++ b/{file.name}\n")
     for hunk in file.hunks {
       old_count = hunk.lines.count(line => line.mark != :added)
       new_count = hunk.lines.count(line => line.mark != :removed)
@@ -61,11 +61,17 @@ fn collapsed(line: Line) -> List<u8> {
   concat([line.mark.text, text])
 }
 
-// For each file, the hunks of each of its diffs, without their positions or their order.
-fn edit_of(files: [File]) -> List<List<List<List<List<u8>>>>> {
+// A diff's hunks are here without their positions or their order.
+data Diff { old_name: Name, hunks: List<List<List<u8>>> }
+
+// For each file, the diffs that write it, in the order that they apply.
+fn edit_of(files: [File]) -> List<List<Diff>> {
   Name.all.map(name => {
     diffs = files.filter(file => file.name == name)
-    diffs.map(file => file.hunks.map(hunk => hunk.lines.map(collapsed)).sorted())
+    diffs.map(file => Diff {
+      old_name: file.old_name,
+      hunks: file.hunks.map(hunk => hunk.lines.map(collapsed)).sorted(),
+    })
   })
 }
 
