@@ -283,6 +283,15 @@ def _read_file(lines):
     return names, _digest([_digest(names), _digest(headers), _digest(sorted(map(_digest, hunks)))])
 
 
+def _in_order_of_name(files):
+    """Returns the diffs' digests. Those that write one file stay in the order that they apply."""
+    by_file = {}
+    for names, digest in files:
+        name = names[0] if names[-1] == b"+++ " + NO_FILE else names[-1]
+        by_file.setdefault(name, (names, []))[1].append(digest)
+    return [digest for _, digests in sorted(by_file.values()) for digest in digests]
+
+
 def fingerprint(patch):
     """Returns 40 lowercase hex characters, or None if there's no diff. Raises BadPatch."""
     lines = _Lines(patch)
@@ -308,10 +317,7 @@ def fingerprint(patch):
         return None
     if fragment or notice:
         raise fragment or notice
-
-    # Two diffs of one file stay in their order, since the second applies on top of the first.
-    files.sort(key=lambda file: file[0])
-    return _digest(digest for _, digest in files).hex()[:40]
+    return _digest(_in_order_of_name(files)).hex()[:40]
 
 
 def _fingerprint_entry(entry):
