@@ -51,3 +51,15 @@ expect_text err 'missing: no such file or folder'
 
 expect_exit 2 "$PROGRAM" outside
 expect_text err "outside: it isn't a folder"
+
+latin1_name=$(printf 'caf\351')
+mkdir "$latin1_name"
+patch_adding 'a b' > "$latin1_name/first"
+expect_exit 0 "$PROGRAM" "$latin1_name"
+expect_text out '1 patch, 1 fingerprint, 0 shared'
+
+# The module's sandbox can't be given this one.
+two_lines=$(printf 'a\nb')
+mkdir "$two_lines"
+expect_exit 2 "$PROGRAM" "$two_lines"
+expect_text err "can't hold a line break"
