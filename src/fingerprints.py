@@ -1,6 +1,4 @@
 """The Python side of fingerprints.stet, which turns the module's results into Stet's types."""
-import os
-
 import patch_fingerprint
 from patch_fingerprint import BadPatch
 from stet import Answer, Entry
@@ -14,6 +12,12 @@ def _answer(outcome) -> Answer:
     return Answer.fingerprint(outcome)
 
 
+def _path_bytes(path: str) -> bytes:
+    """Undoes system.decode_file_name, which gives a byte that isn't UTF-8 as U+10FE00 plus it."""
+    surrogates = {0x10FE00 + byte: 0xDC00 + byte for byte in range(0x80, 0x100)}
+    return path.translate(surrogates).encode("utf-8", "surrogateescape")
+
+
 def fingerprint_patch(patch: bytes) -> Answer:
     try:
         return _answer(patch_fingerprint.fingerprint(patch))
@@ -22,5 +26,5 @@ def fingerprint_patch(patch: bytes) -> Answer:
 
 
 def fingerprint_folder(folder: str) -> list[Entry]:
-    outcomes = patch_fingerprint.fingerprint_folder(os.fsencode(folder))
+    outcomes = patch_fingerprint.fingerprint_folder(_path_bytes(folder))
     return [Entry(name, _answer(outcome)) for name, outcome in outcomes]

@@ -116,5 +116,11 @@ fn run(options: Options) -> Outcome {
 
 fn main() -> u8 {
   options = cli.read<Options>("patchprint") catch e { return cli.report(e) }
+
+  // The module's sandbox can't be given such a folder.
+  if options.folder.text().has('\n') {
+    return cli.report(cli.invalid("patchprint", "the folder's path can't hold a line break"))
+  }
+
   run(options).exit_code
 }
