@@ -38,7 +38,13 @@ fn fault(rewrite: Rewrite, original: Str, answer: Answer) -> Text? {
   }
 }
 
+pub spec fn Checks.blames(self, name: Str) -> Bool {
+  @failures.any(failure => failure.name == name)
+}
+
 fn Checks.add_failure(edit self, name: Str, reason: Str) {
+  claim @blames(name) and (old @failures).is_prefix_of(@failures)
+
   failure = Failure { name, reason }
   if @failures.last() != failure { @failures.push(failure) }
 }
@@ -48,13 +54,13 @@ fn Checks.try_rewrite(edit self, name: Str, original: Str, rewrite: Rewrite, rew
   claim before Fingerprinter.fingerprint_patch(given) { given == rewritten.written() }
   claim if succeeds {
     any fingerprints.of_patch(_) returned answer {
-      fault(rewrite, original, answer) is none or not @failures.is_empty()
+      fault(rewrite, original, answer) is none or @blames(name)
     }
   }
 
-  // A wrong answer is recorded, and the list of failures never shrinks.
-  claim if fault returned some(_) { not @failures.is_empty() }
-  claim @failures.size >= (old @failures).size
+  // A wrong answer is recorded under this file's name, and no earlier failure is lost.
+  claim if fault returned some(_) { @blames(name) }
+  claim (old @failures).is_prefix_of(@failures)
 
   answer = fingerprints.of_patch(rewritten.contents())
   @tried.increment(rewrite)
@@ -102,6 +108,9 @@ pub fn Checks.check_patch(edit self, name: Str, contents: [u8], fingerprint: Str
 
   claim never uses Fingerprinter except [Checks.try_rewrite]
 
+  // A patch that the checks can't read doesn't pass for checked.
+  claim if patches.parse(contents) fails { @blames(name) }
+
   // No check is left out.
   claim if succeeds and patches.parse(contents) succeeds {
     every rewrite in Rewrite.all {
@@ -109,9 +118,9 @@ pub fn Checks.check_patch(edit self, name: Str, contents: [u8], fingerprint: Str
     }
   }
 
-  // A wrong answer is recorded, and the list of failures never shrinks.
-  claim if fault returned some(_) { not @failures.is_empty() }
-  claim @failures.size >= (old @failures).size
+  // A wrong answer is recorded under this file's name, and no earlier failure is lost.
+  claim if fault returned some(_) { @blames(name) }
+  claim (old @failures).is_prefix_of(@failures)
 
   patch = patches.parse(contents) catch e {
     @add_failure(name, "the module accepted the damaged hunk at line {e.line_number}")
@@ -123,6 +132,9 @@ pub fn Checks.check_patch(edit self, name: Str, contents: [u8], fingerprint: Str
 
 // Checks a file in which the module found no diff.
 pub fn Checks.check_skipped(edit self, name: Str, contents: [u8]) {
+  claim @blames(name) or (patches.parse(contents) returns parsed and parsed.files.is_empty())
+  claim (old @failures).is_prefix_of(@failures)
+
   has_hunks = (not patches.parse(contents).files.is_empty()) catch _ { true }
   if has_hunks {
     @add_failure(name, "the module found no diff, but the file has hunks")

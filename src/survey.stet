@@ -57,6 +57,17 @@ fn Survey.add(edit self, folder: grants.Readable, file: io.Entry, answer: Answer
       }
   }
 
+  // So is a file that's skipped.
+  claim if succeeds and answer is :no_diff and file.stat.kind == :file {
+    Checks.check_skipped returned _
+  }
+
+  claim before Checks.check_skipped(_, checked, contents) {
+    checked == file.name and any grants.Readable.read(_, opened, _) returned bytes {
+      opened == file.name and bytes == contents
+    }
+  }
+
   name = file.name
   match answer {
     :fingerprint(fingerprint) => {
@@ -113,6 +124,11 @@ pub fn of_folder(folder: grants.Readable) -> Survey {
 
   claim if succeeds {
     any fingerprints.of_folder(_) returned entries { result.agrees_with(entries) }
+  }
+
+  // Each file that failed a check is still among the failures at the end.
+  claim if succeeds {
+    every Checks.add_failure(_, name, _) returned _ { result.checks.blames(name) }
   }
 
   files = folder.list(".")
