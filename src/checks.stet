@@ -13,6 +13,8 @@ pub table Rewrite   | title: Str             | is_same_edit: Bool {
   changed_character | "a changed character"  | false
 }
 
+const wide_blank = "\t  \t"
+
 pub data Failure { name: Text, reason: Text }
 
 pub type Checks {
@@ -71,7 +73,28 @@ fn Checks.try_rewrite(edit self, name: Str, original: Str, rewrite: Rewrite, rew
   }
 }
 
+// `version` keeps the edit of `patch`, in the way that the check's name says.
+spec fn is_rewrite(patch: Patch, rewrite: Rewrite, version: Patch) -> Bool {
+  version.files.size == patch.files.size and every at, file in patch.files {
+    hunks = version.files[at].hunks
+    match rewrite {
+      :shifted_lines => rewrites.have_moved(file.hunks, hunks)
+      :collapsed_blanks => rewrites.are_respaced(file.hunks, hunks, [' '])
+      :widened_blanks => rewrites.are_respaced(file.hunks, hunks, wide_blank.bytes)
+      :reordered_hunks => hunks == file.hunks.reversed()
+      :changed_character => false
+    }
+  }
+}
+
 fn versions(patch: Patch, rewrite: Rewrite) -> List<Patch> {
+  // No check passes by trying nothing, or by trying another check's rewrite.
+  claim if rewrite == :changed_character {
+    not result.is_empty() or not (typos.has_text(patch, :added) or typos.has_text(patch, :removed))
+  } else {
+    result.size == 1 and is_rewrite(patch, rewrite, result[0])
+  }
+
   claim every version in result {
     edits.is_same_edit(patch, version) == (rewrite != :changed_character)
   }
@@ -79,7 +102,7 @@ fn versions(patch: Patch, rewrite: Rewrite) -> List<Patch> {
   match rewrite {
     :shifted_lines => [rewrites.shift_line_numbers(copy patch)]
     :collapsed_blanks => [rewrites.replace_blanks(copy patch, " ")]
-    :widened_blanks => [rewrites.replace_blanks(copy patch, "\t  \t")]
+    :widened_blanks => [rewrites.replace_blanks(copy patch, wide_blank)]
     :reordered_hunks => [rewrites.reverse_hunks(copy patch)]
     :changed_character => typos.choose(patch).map(typo => typo.apply(copy patch))
   }

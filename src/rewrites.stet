@@ -18,7 +18,7 @@ fn shifted(start: LineNumber, distance: Int) -> LineNumber {
 }
 
 // Every hunk has moved on both sides, and is otherwise the same.
-spec fn have_moved(before: [Hunk], after: [Hunk]) -> Bool {
+pub spec fn have_moved(before: [Hunk], after: [Hunk]) -> Bool {
   after.size == before.size and every at, hunk in before {
     after[at].lines == hunk.lines
       and after[at].heading == hunk.heading
@@ -96,7 +96,7 @@ spec fn is_respaced(before: Hunk, after: Hunk, run: [u8]) -> Bool {
     }
 }
 
-spec fn are_respaced(before: [Hunk], after: [Hunk], run: [u8]) -> Bool {
+pub spec fn are_respaced(before: [Hunk], after: [Hunk], run: [u8]) -> Bool {
   after.size == before.size and every at, hunk in before { is_respaced(hunk, after[at], run) }
 }
 

@@ -79,7 +79,7 @@ fn with_typo(text: [u8], offset: Size) -> List<u8> {
   changed
 }
 
-spec fn has_text(patch: Patch, kind: Kind) -> Bool {
+pub spec fn has_text(patch: Patch, kind: Kind) -> Bool {
   any file in patch.files {
     any hunk in file.hunks {
       hunk.lines.any(line => line.kind == kind and not line.text.is_empty())
