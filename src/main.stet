@@ -35,15 +35,17 @@ fn stop(outcome: Outcome, message: Str) -> Outcome {
   outcome
 }
 
-// A warning began with this file's name.
-spec fn is_named(name: Text) -> Bool {
-  any warn(message) returned _ { name.bytes.is_prefix_of(message.bytes) }
+// A warning gave this file's name, and then the reason.
+spec fn was_told(name: Text, reason: [u8]) -> Bool {
+  any warn(message) returned _ { message.bytes == name.bytes + ": ".bytes + reason }
 }
 
 fn warn_of_problems(found: Survey) {
-  claim every name in found.skipped { is_named(name) }
-  claim every refusal in found.refused { is_named(refusal.name) }
-  claim every failure in found.checks.failures { is_named(failure.name) }
+  claim every name in found.skipped { was_told(name, "skipped, since it has no diff".bytes) }
+  claim every refusal in found.refused { was_told(refusal.name, refusal.reason.bytes) }
+  claim every failure in found.checks.failures {
+    was_told(failure.name, "check failed: ".bytes + failure.reason.bytes)
+  }
 
   for name in found.skipped { warn("{name}: skipped, since it has no diff") }
   for refusal in found.refused { warn("{refusal.name}: {refusal.reason}") }
