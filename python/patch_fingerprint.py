@@ -226,46 +226,58 @@ def _check_pairs(lines, headers):
             raise lines.error("the file's header is incomplete")
 
 
-def _has_same_names(git_header, names):
+def _has_same_names(git_line, names):
     old, new = (name[len(b"--- "):] for name in names)
     return (
-        (old == NO_FILE or git_header.startswith(GIT_HEADER + old + b" "))
-        and (new == NO_FILE or git_header.endswith(b" " + new))
+        (old == NO_FILE or git_line.startswith(GIT_HEADER + old + b" "))
+        and (new == NO_FILE or git_line.endswith(b" " + new))
     )
+
+
+def _read_git_header(lines):
+    """Returns the header's lines that count, its index line, and whether the contents change."""
+    headers, blob_ids, promises_changes = [], None, False
+    while lines.peek().startswith(EDIT_HEADERS + BASE_HEADERS):
+        line = lines.take()
+        if line.startswith(EDIT_HEADERS):
+            headers.append(line)
+        elif line.startswith(b"index "):
+            blob_ids = line
+            promises_changes |= not EMPTY_FILE_IDS.match(line)
+        else:
+            promises_changes |= not line.startswith(b"similarity index 100%")
+    if headers:
+        _check_pairs(lines, headers)
+    return headers, blob_ids, promises_changes
+
+
+def _read_unified_diff(lines):
+    """Returns the file's two names, its hunks, and whether its date says that it's removed."""
+    name_lines = [lines.take(), lines.take()]
+    hunks = [_read_hunk(lines)]
+    while lines.peek().startswith(b"@@ -"):
+        hunks.append(_read_hunk(lines))
+    _check_end_of_hunks(lines)
+
+    # A tab sets off the file's time.
+    names = [line.partition(b"\t")[0] for line in name_lines]
+    return names, hunks, REMOVED_FILE_TIME.match(name_lines[1]) and _leaves_no_lines(hunks)
 
 
 def _read_file(lines):
     """Returns the names in the next file's diff, and a digest of that diff."""
-    names, headers, hunks, blob_ids, is_binary = [], [], [], None, False
-    promises_changes = False
+    git_line, headers, blob_ids, promises_changes = None, [], None, False
     if lines.peek().startswith(GIT_HEADER):
-        names = [lines.take()]
-        while lines.peek().startswith(EDIT_HEADERS + BASE_HEADERS):
-            line = lines.take()
-            if line.startswith(EDIT_HEADERS):
-                headers.append(line)
-            elif line.startswith(b"index "):
-                blob_ids = line
-                promises_changes |= not EMPTY_FILE_IDS.match(line)
-            else:
-                promises_changes |= not line.startswith(b"similarity index 100%")
-        if headers:
-            _check_pairs(lines, headers)
+        git_line = lines.take()
+        headers, blob_ids, promises_changes = _read_git_header(lines)
 
+    names, hunks, is_binary = [git_line], [], False
     if _at_file_names(lines):
-        # A tab sets off the file's time.
-        hunk_names = [lines.peek(at).partition(b"\t")[0] for at in range(2)]
-        if headers and not _has_same_names(names[0], hunk_names):
+        names, hunks, is_removed = _read_unified_diff(lines)
+        if headers and not _has_same_names(git_line, names):
             # Git's header may be all of one file's diff, and these the hunks of another.
-            headers.append(names[0])
-        names = hunk_names
-        lines.take()
-        is_dated_as_removed = REMOVED_FILE_TIME.match(lines.take())
-        hunks.append(_read_hunk(lines))
-        while lines.peek().startswith(b"@@ -"):
-            hunks.append(_read_hunk(lines))
-        _check_end_of_hunks(lines)
-        if is_dated_as_removed and _leaves_no_lines(hunks):
+            headers.append(git_line)
+        if is_removed:
             headers.append(b"removed")
     elif lines.peek() == b"GIT binary patch":
         headers.extend(_read_binary_blocks(lines))
