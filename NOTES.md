@@ -15,8 +15,18 @@
 - **What about damage that leaves a well-formed patch?** It gets the fingerprint of what's left, so
   rule 2 can't hold for the edit that was meant. That covers a patch that's cut off between hunks or
   files, a hunk's last line that a mailer wrapped, a first diff that lost all its headers and reads as
-  message, and leftover lines that read as a signature. Refusing those would refuse ordinary mail.
+  message, and leftover lines that read as a signature. Most cuts would be caught by refusing a patch
+  that disagrees with its diffstat, but so would patches that were edited by hand. A wrapped line would
+  be caught by refusing text straight after a hunk, but so would a "Thanks" there.
 - **Is "Only in" from `diff -r` part of the edit?** It isn't here, since `patch` does nothing for it.
+  So two patches that differ only in a new file that `diff` left out share a fingerprint. Refusing them
+  would also refuse each patch from a tree with build output in it. diff's other notices, such as
+  "Binary files differ", are known only in English, and are passed over in any other language.
+- **Should more of what mail does be undone?** A patch that's sent as `format=flowed`, or has CR LF on
+  all but a line or two, gets another fingerprint than its original, with no warning. It could be
+  decoded or refused.
+- **Should odd names be printed with escapes?** A control character or a byte that isn't UTF-8 is
+  printed as U+FFFD, so two names that differ only in those look the same in the groups.
 
 ## Rules that must always hold
 1. A patch keeps its fingerprint when its hunks' line numbers move, when runs of spaces and tabs in
@@ -31,8 +41,11 @@
 ## Other rules
 - A fingerprint covers file names as they're written (with `a/` and `b/`), modes, renames, copies and
   a missing final newline. It ignores the mail, times, `index` lines and the order of different files.
-- The one time that counts is a `+++` line's date of 1970-01-01 or the day before, since that's how
-  `diff -N` tells removing a file from emptying it.
+- Diffs with the same `+++` name count in their order. Under two names, as when one removes a file and
+  another adds it, they're taken for different files.
+- The one time that counts is a `+++` line's date of 1970-01-01 or the day before, or Subversion's
+  "(nonexistent)", above hunks that leave no line. That's how removing a file differs from emptying it.
+- A cover letter that holds a diff, as one from `--interdiff` does, is grouped as a patch.
 - Runs of spaces and tabs are collapsed in context lines too.
 - A binary file counts by its data, or by its `index` line if the patch leaves the data out.
 - If every line of a file ends in CR LF, those CRs are put down to mail. Any other CR is part of the edit.
@@ -48,6 +61,10 @@
   dashes), and at a range-diff or the next mail or commit.
 - A patch is also refused for half of a rename, a copy or a change of mode, and if one of those, binary
   data or a hunk in another format is outside its diffs, even quoted without indentation in the message.
+- So is one whose binary data is malformed, or whose header promises changes that don't follow.
+- So is one that only mentions a change, as `git diff --submodule=log` does for a submodule and `diff -r`
+  does for a link or for a file that became a folder. The message, above its `---`, may quote such a line.
+- A folder whose path has a line break is refused, with exit code 2.
 - After a failed check the groups are still printed, with a warning, and the exit code is 1 even if a
   file was also refused. If the module crashes or gives a malformed answer, no groups are printed.
 - Shared fingerprints are printed first. Otherwise, groups and their patches are in order of name.
