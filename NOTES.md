@@ -62,8 +62,9 @@
 - A patch is also refused for half of a rename, a copy or a change of mode, and if one of those, binary
   data or a hunk in another format is outside its diffs, even quoted without indentation in the message.
 - So is one whose binary data is malformed, or whose header promises changes that don't follow.
-- So is one that only mentions a change, as `git diff --submodule=log` does for a submodule and `diff -r`
-  does for a link or for a file that became a folder. The message, above its `---`, may quote such a line.
+- So is one that only mentions a change, as `git diff --submodule=log` does for a submodule, and
+  `diff -r` does for a link or for a file that became a folder. The message, above its `---`, may
+  quote those lines.
 - A folder whose path has a line break is refused, with exit code 2.
 - After a failed check the groups are still printed, with a warning, and the exit code is 1 even if a
   file was also refused. If the module crashes or gives a malformed answer, no groups are printed.
