@@ -1,6 +1,8 @@
 // Tries the real Python module and the checks on patches as mail programs save them.
 import ./checks { Checks }
+import ./damage
 import ./fingerprints { Answer }
+import ./model { Few }
 
 const from_line = "From 4291598b4b350a3a1f345a9defb14f39465a0263 Mon Sep 17 00:00:00 2001\n"
 const headers = "From: A <a@example.org>\nSubject: [PATCH] Shout three\n"
@@ -53,4 +55,88 @@ test "a CR of the patched file counts, whatever mail did" {
 test "a diff that begins with CR LF and has a line without it is refused" {
   expect fingerprints.of_patch(with_crlf(original).replace("-three\r", "-three"))
     == :refused("line 16: the diff has mixed line endings")
+}
+
+// Generated hunks, whose lines often end in a space or a CR, or else one of each kind of diff.
+type Diff = hunks(model.File) | sample(u8)
+
+fn diff_lines(diffs: [Diff]) -> List<List<u8>> {
+  diffs.flat_map(drawn => {
+    text: List<u8> = match drawn {
+      :hunks(file) => model.diff_text([file])
+      :sample(choice) => concat([damage.diffs[Int(choice) % damage.diffs.size], "\n"])
+    }
+
+    lines_of(text)
+  })
+}
+
+fn lines_of(text: [u8]) -> List<List<u8>> {
+  text.split_inclusive('\n').map(line => copy line[..line.size - 1])
+}
+
+fn ended(lines: [List<u8>], ending: Str) -> List<u8> {
+  lines.flat_map(line => concat([line, ending]))
+}
+
+// Each bit says whether one of the lines gets a CR.
+fn with_some_crs(text: Str, bits: u8) -> List<u8> {
+  var saved = List<u8>()
+  for at, line in lines_of(text) {
+    saved.extend(ended([line], if (bits >> (at % 8)) & 1 == 1 { "\r\n" } else { "\n" }))
+  }
+
+  saved
+}
+
+test "diffs in CR LF are the same patch, whichever lines around them have a CR" (
+  diffs: Few<Diff>,
+  more_diffs: Few<Diff>,
+  bits: (u8, u8, u8),
+) {
+  before = "{from_line}{headers}\n{message}"
+  between = "Only in b: g\ndiff -ru a/f b/f\n"
+  after = each("", "\n", signature, "\n--\nThe list's footer\n- its address\n")
+  first = diff_lines(diffs)
+  second = diff_lines(more_diffs)
+  expect_twins(
+    concat([
+      with_some_crs(before, bits.0),
+      ended(first, "\r\n"),
+      with_some_crs(between, bits.1),
+      ended(second, "\r\n"),
+      with_some_crs(after, bits.2),
+    ]),
+    concat([before, ended(first, "\n"), between, ended(second, "\n"), after]),
+  )
+}
+
+test "whichever later line of the diffs has no CR, the file is refused at that line" (
+  diffs: Few<Diff>,
+) {
+  lines = diff_lines(diffs)
+  for at in 1..lines.size {
+    saved = concat([
+      ended(lines[..at], "\r\n"),
+      lines[at].trim_end_chars("\r"),
+      "\n",
+      ended(lines[at + 1..], "\r\n"),
+    ])
+
+    expect fingerprints.of_patch(saved)
+      == :refused("line {at + 1}: the diff has mixed line endings")
+  }
+}
+
+test "a CR at the end of any added line counts, in LF and in CR LF" (diffs: Few<Diff>) {
+  ending = each("\n", "\r\n")
+  lines = diff_lines(diffs) + lines_of(diff)
+  unchanged = fingerprints.of_patch(ended(lines, ending))
+  for at, line in lines {
+    if not line.starts_with("+") or line.starts_with("+++ ") { continue }
+    var changed = copy lines
+    changed[at].push('\r')
+    answer = fingerprints.of_patch(ended(changed, ending))
+    expect answer is :fingerprint(_) and answer != unchanged
+  }
 }

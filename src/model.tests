@@ -24,11 +24,11 @@ table Mark | text: Str {
   added    | "+"
 }
 
-type Few<T> = List<T> where 1 <= it.size <= 3
+pub type Few<T> = List<T> where 1 <= it.size <= 3
 
 data Line { mark: Mark, pieces: List<Piece> }
 data Hunk { start: u16, lines: Few<Line> }
-data File { old_name: Name, name: Name, hunks: Few<Hunk> }
+pub data File { old_name: Name, name: Name, hunks: Few<Hunk> }
 type Name = one | two
 
 fn Piece.bytes(self) -> List<u8> {
@@ -40,8 +40,8 @@ fn Piece.bytes(self) -> List<u8> {
 
 fn Line.text(self) -> List<u8> { @pieces.flat_map(piece => piece.bytes()) }
 
-fn patch_text(files: [File]) -> List<u8> {
-  var text = concat(["Subject: [PATCH] Something\n\n"])
+pub fn diff_text(files: [File]) -> List<u8> {
+  var text = List<u8>()
   for file in files {
     text.extend("--- a/{file.old_name}\n+++ b/{file.name}\n")
     for hunk in file.hunks {
@@ -53,6 +53,10 @@ fn patch_text(files: [File]) -> List<u8> {
   }
 
   text
+}
+
+fn patch_text(files: [File]) -> List<u8> {
+  concat(["Subject: [PATCH] Something\n\n", diff_text(files)])
 }
 
 fn collapsed(line: Line) -> List<u8> {
