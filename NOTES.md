@@ -22,9 +22,8 @@
   So two patches that differ only in a new file that `diff` left out share a fingerprint. Refusing them
   would also refuse each patch from a tree with build output in it. diff's other notices, such as
   "Binary files differ", are known only in English, and are passed over in any other language.
-- **Should more of what mail does be undone?** A patch that's sent as `format=flowed`, or has CR LF on
-  all but a line or two, gets another fingerprint than its original, with no warning. It could be
-  decoded or refused.
+- **Should more of what mail does be undone?** A patch that's sent as `format=flowed` gets another
+  fingerprint than its original, with no warning. It could be decoded or refused.
 - **Should odd names be printed with escapes?** A control character or a byte that isn't UTF-8 is
   printed as U+FFFD, so two names that differ only in those look the same in the groups.
 
@@ -48,7 +47,10 @@
 - A cover letter that holds a diff, as one from `--interdiff` does, is grouped as a patch.
 - Runs of spaces and tabs are collapsed in context lines too.
 - A binary file counts by its data, or by its `index` line if the patch leaves the data out.
-- If every line of a file ends in CR LF, those CRs are put down to mail. Any other CR is part of the edit.
+- The first line of a file's first diff, `diff --git` or `---`, decides what its CRs mean. If it ends
+  in CR LF, mail did that, and one CR comes off each line that has one. The text around the diffs may
+  have either ending, but a line inside one that has no CR gets the file refused, for "mixed line
+  endings". If it ends in LF alone, every CR in the diffs is part of the edit.
 - Every name in the folder is looked at, whatever its suffix. A subfolder, or a file with no unified
   diff, is named as skipped, and doesn't change the exit code.
 - A file that can't be fingerprinted in full is named with the reason, the others are still grouped,

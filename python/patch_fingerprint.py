@@ -72,15 +72,39 @@ class BadPatch(Exception):
     """The patch can't be read in full, so a fingerprint might leave out part of its edit."""
 
 
+def _are_file_names(line, next_line):
+    return line.startswith(b"--- ") and next_line.startswith(b"+++ ")
+
+
+def _find_diff(lines):
+    """Returns the position of the first diff's first line, or None."""
+    for at, line in enumerate(lines):
+        if line.startswith(GIT_HEADER):
+            return at
+        if at and _are_file_names(lines[at - 1], line):
+            return at - 1
+    return None
+
+
+def _keeps_crs(lines):
+    """Mail adds a CR to a diff's first line too. If that has none, any CR is the patched file's."""
+    at = _find_diff(lines)
+    return at is not None and not lines[at].endswith(b"\r")
+
+
 class _Lines:
     """A patch's lines, without their endings, and a position among them."""
 
     def __init__(self, patch):
-        # If every line ends in CR LF, mail did that. Otherwise a CR is part of the patched file.
-        if patch.count(b"\r\n") == patch.count(b"\n"):
-            patch = patch.replace(b"\r\n", b"\n")
+        lines = patch.split(b"\n")
+        has_mail_crs = b"\r\n" in patch and not _keeps_crs(lines)
         # Whatever follows the last line break is an unfinished line, which no hunk can use.
-        *self._lines, self.unfinished = patch.split(b"\n")
+        self.unfinished = lines.pop()
+        self._lacking_cr = set()
+        if has_mail_crs:
+            self._lacking_cr = {at for at, line in enumerate(lines) if line[-1:] != b"\r"}
+            lines = [line.removesuffix(b"\r") for line in lines]
+        self._lines = lines
         self._at = 0
 
     def at_end(self):
@@ -97,8 +121,16 @@ class _Lines:
         return self.unfinished if at == len(self._lines) else b""
 
     def take(self):
+        """Returns the next line of a diff."""
         if self.at_end():
             raise self.error("the patch is cut short")
+        if self._at in self._lacking_cr:
+            raise self.error("the diff has mixed line endings")
+        self._at += 1
+        return self._lines[self._at - 1]
+
+    def take_text(self):
+        """Returns the next line of the text around the diffs, which may have either ending."""
         self._at += 1
         return self._lines[self._at - 1]
 
@@ -163,7 +195,7 @@ def _read_binary_blocks(lines):
 
 
 def _at_file_names(lines):
-    return lines.peek().startswith(b"--- ") and lines.peek(1).startswith(b"+++ ")
+    return _are_file_names(lines.peek(), lines.peek(1))
 
 
 def _at_file(lines):
@@ -216,7 +248,7 @@ def _skip_text_after_diff(lines, is_binary):
         _check_text(lines)
         if CHANGE_NOTICE.match(line):
             raise lines.error(ONLY_MENTIONED)
-        follows_empty_line = not lines.take()
+        follows_empty_line = not lines.take_text()
 
 
 def _check_pairs(lines, headers):
@@ -321,7 +353,7 @@ def fingerprint(patch):
                 notice = lines.error(ONLY_MENTIONED)
             elif lines.peek() == b"---" and not files:
                 notice = None  # The message ends here, so it was only quoted.
-            if NEXT_PATCH.match(lines.take()) and files:
+            if NEXT_PATCH.match(lines.take_text()) and files:
                 has_ended = True
     if lines.unfinished.startswith((GIT_HEADER, b"@@")):
         raise lines.error("the patch is cut short")

@@ -74,7 +74,15 @@ const binary = """
 
   """
 
-pub const diffs = [hunks, plain_hunk, mode_and_rename, mode_alone, copy_and_hunk, empty_file, binary]
+pub const diffs = [
+  hunks,
+  plain_hunk,
+  mode_and_rename,
+  mode_alone,
+  copy_and_hunk,
+  empty_file,
+  binary,
+]
 
 const other_file = "diff --git a/z b/z\n--- a/z\n+++ b/z\n@@ -0,0 +1 @@\n+other"
 

@@ -68,7 +68,10 @@ test "every byte of a file's name counts" {
   names = bytes_except("\n\t").flat_map(byte => placed([byte])) + placed([])
   patch = patch_with_line("+", "new")
   side = each("a/", "b/")
-  prints = names.map(name => fingerprint(patch.replace("{side}f", concat([side, name]))))
+
+  // Another diff comes first, since a CR at the end of the very first line is put down to mail.
+  first = patch.replace("/f", "/first")
+  prints = names.map(name => fingerprint(first + patch.replace("{side}f", concat([side, name]))))
   expect Set.of(prints).size == Set.of(names).size
 }
 

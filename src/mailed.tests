@@ -55,6 +55,8 @@ test "a CR of the patched file counts, whatever mail did" {
 test "a diff that begins with CR LF and has a line without it is refused" {
   expect fingerprints.of_patch(with_crlf(original).replace("-three\r", "-three"))
     == :refused("line 16: the diff has mixed line endings")
+  expect fingerprints.of_patch("--- a/f\r\n+++ b/f\n@@ -0,0 +1 @@\n+a\n")
+    == :refused("line 2: the diff has mixed line endings")
 }
 
 // Generated hunks, whose lines often end in a space or a CR, or else one of each kind of diff.

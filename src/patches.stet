@@ -1,5 +1,6 @@
 // Reads a patch into its hunks, and writes it out again, so that the checks can rewrite it. This
 // shares no code with the Python module that it's used to check.
+import ./mail
 
 // `old_lines` and `new_lines` are what a line adds to the counts in its hunk's header.
 pub table Kind | mark: u8 | old_lines: Size | new_lines: Size {
@@ -27,7 +28,7 @@ pub data FileDiff { preamble: List<u8>, hunks: List<Hunk> }
 pub data Patch {
   files: List<FileDiff>,
   trailer: List<u8>,
-  has_crlf: Bool,  // Every line ended in CR LF. The other fields leave out those CRs.
+  has_crlf: Bool,  // Mail ended the lines in CR LF. The other fields leave out those CRs.
 }
 
 pub type BadHunk { pub line_number: Int }
@@ -88,7 +89,7 @@ fn parse_hunk(lines: [[u8]]) -> Hunk? {
 }
 
 pub fn parse(contents: [u8]) -> Patch {
-  has_crlf = contents.count(byte => byte == '\n') == contents.find_all_bytes("\r\n").size
+  has_crlf = mail.has_crlf(contents)
   unix_contents = if has_crlf { contents.replace("\r\n", "\n") } else { copy contents }
   lines = unix_contents.split_inclusive('\n')
 
