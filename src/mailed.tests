@@ -59,6 +59,45 @@ test "a diff that begins with CR LF and has a line without it is refused" {
     == :refused("line 2: the diff has mixed line endings")
 }
 
+const flowed_header = "Content-Type: text/plain; charset=UTF-8; format=flowed\n"
+const delsp_header = "content-type: text/plain;\n\tFormat=\"Flowed\";\n DelSp=yes\n"
+
+// A mailer puts a second space before each context line, and strips an empty one.
+fn stuffed(text: Str) -> Text { text.replace("\n \n", "\n\n").replace("\n ", "\n  ") }
+
+fn flowed_mail(header: Str) -> Text {
+  "{from_line}{headers}{header}\n{stuffed("{message}{diff}{signature}")}"
+}
+
+test "a flowed mail is found" { expect_twins(flowed_mail(flowed_header), original) }
+
+test "so is one with a wrapped line" {
+  wrapped = flowed_mail(flowed_header).replace("a long", "a \nlong")
+  expect_twins(wrapped, original)
+  expect_twins(from_line + with_crlf(wrapped.trim_prefix(from_line)), original)
+  expect_twins(flowed_mail(delsp_header).replace("and a long", "an \nd a  \nlong"), original)
+}
+
+test "delsp=yes drops the space where a line was wrapped" {
+  saved = flowed_mail(flowed_header.replace("\n", "; delsp=yes\n"))
+    .replace("a long line", "a \nlong  line")
+  expect fingerprints.of_patch(saved) == :fingerprint("020203e25bf2d2fbf96c8f6bf638c6d3422e2f1b")
+  expect_twins(saved, original.replace("a long line", "along  line"))
+}
+
+test "a subject or a message can talk of format=flowed" {
+  subject = "Cope with format=flowed\n\nMail that says\n{flowed_header}went wrong.\n"
+  expect_twins(original.replace("Shout three\n\n", subject), original)
+}
+
+test "a damaged flowed mail is refused, at its line in the saved file" {
+  saved = flowed_mail(flowed_header)
+    .replace("\n---\n", "\nA message that was \nwrapped.\n---\n")
+    .replace("  four", " four")
+  expect fingerprints.of_patch(saved)
+    == :refused("line 21: the hunk doesn't match the counts in its header")
+}
+
 // Generated hunks, whose lines often end in a space or a CR, or else one of each kind of diff.
 type Diff = hunks(model.File) | sample(u8)
 
