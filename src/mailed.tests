@@ -181,3 +181,136 @@ test "a CR at the end of any added line counts, in LF and in CR LF" (diffs: Few<
     expect answer is :fingerprint(_) and answer != unchanged
   }
 }
+
+type Width = Size where 1 <= it <= 30
+
+// A mail program that sends format=flowed, as RFC 3676 has it. It may stuff any line with a space.
+data Mailer { width: Width, has_delsp: Bool, stuffs_every_line: Bool, has_crlf: Bool }
+
+// Each piece but the last ends in a space. So a line that ends in one has an empty last piece.
+fn Mailer.wrap(self, line: [u8]) -> List<List<u8>> {
+  var pieces = List<List<u8>>(), piece = List<u8>()
+  for at, byte in line {
+    piece.push(byte)
+    is_full = piece.size >= @width and (@has_delsp or byte == ' ')
+    if is_full or (byte == ' ' and at == line.size - 1) {
+      if @has_delsp { piece.push(' ') }
+      pieces.push(replace(edit piece, []))
+    }
+  }
+
+  pieces.push(piece)
+  pieces
+}
+
+fn Mailer.send_line(self, line: [u8]) -> List<List<u8>> {
+  if line == "-- " { return [copy line] }
+  @wrap(line).map(piece => {
+    is_stuffed = @stuffs_every_line or piece.starts_with(" ") or piece == "-- "
+    concat([if is_stuffed { " " } else { "" }, piece])
+  })
+}
+
+// The header has two lines, with the empty one.
+fn Mailer.send(self, body: [List<u8>]) -> List<u8> {
+  delsp = if @has_delsp { "yes" } else { "no" }
+  header = lines_of("Content-Type: text/plain; format=flowed; delsp={delsp}\n\n")
+  ended(header + body.flat_map(line => @send_line(line)), if @has_crlf { "\r\n" } else { "\n" })
+}
+
+test "a patch is the same however a mailer flows it" (diffs: Few<Diff>, mailer: Mailer) {
+  body = lines_of(message) + diff_lines(diffs) + lines_of(each("", signature))
+  expect_twins(concat([from_line, mailer.send(body)]), ended(body, "\n"))
+}
+
+test "a damaged patch gets the same answer when it's flowed, with the saved file's line number" (
+  diffs: Few<Diff>,
+  insertions: Few<(u8, u8)>,
+  mailer: Mailer,
+) {
+  body = lines_of(model.damaged(ended(diff_lines(diffs), "\n"), insertions, none))
+  var expected = outcome(ended(body, "\n"))
+  if expected.0 is :refused(text) {
+    (place, some(reason)) = text.cut(':') else panic("there's no line number")
+    number = place.trim_prefix("line ").to_int() else panic("there's no line number")
+    saved_number = 3 + body[..number - 1].sum(line => mailer.send_line(line).size)
+    expected.0 = :refused("line {saved_number}:{reason}")
+  }
+
+  expect outcome(mailer.send(body)) == expected
+}
+
+test "a flowed mail that's cut inside its last changed line is refused" (mailer: Mailer) {
+  start = lines_of("--- a/f\n+++ b/f\n@@ -0,0 +1 @@\n")
+  saved = mailer.send(start + lines_of("+one two  three four \n"))
+  for size in mailer.send(start).size..saved.size {
+    expect fingerprints.of_patch(saved[..size]) is :refused(_)
+  }
+}
+
+test "a piece of a wrapped line can't have another ending" (mailer: Mailer) {
+  lines = lines_of(Mailer { ..mailer, has_crlf: false }.send(lines_of(diff)))
+  second_line = 2 + mailer.send_line(lines_of(diff)[0]).size
+  for at in second_line..lines.size {
+    saved = ended(lines[..at], "\r\n") + ended([lines[at]], "\n") + ended(lines[at + 1..], "\r\n")
+    expect fingerprints.of_patch(saved)
+      == :refused("line {at + 1}: the diff has mixed line endings")
+  }
+}
+
+test "the module and the checks agree on any body that's said to be flowed" (
+  diffs: Few<Diff>,
+  additions: List<(u8, Bool)>,
+  size: u8?,
+) {
+  var lines = lines_of(message) + diff_lines(diffs) + lines_of(signature)
+  lines = lines.map(line => concat([if line.starts_with(" ") { " " } else { "" }, line]))
+  for (at, is_space) in additions {
+    lines[Int(at) % lines.size].push(if is_space { ' ' } else { '\r' })
+  }
+
+  var body = ended(lines, each("\n", "\r\n"))
+  if size is some(kept) { body.truncate(kept) }
+  _ = outcome(concat([each(flowed_header, delsp_header), "\n", body]))
+}
+
+test "a signature's line is joined to nothing, unless it was stuffed" {
+  start = "--- a/f\n+++ b/f\n@@ -1,2 +1 @@\n"
+  (header, saved, plain) = each(
+    (flowed_header, "-- \n-a\n+b\n", "-- \n-a\n+b\n"),
+    (delsp_header, "-- \n-a\n+b\n", "-- \n-a\n+b\n"),
+    (flowed_header, "-a \n-- \n+b\n", "-a \n-- \n+b\n"),
+    (delsp_header, "-a \n-- \n+b\n", "-a\n-- \n+b\n"),
+    (flowed_header, " -- \nc\n-a\n+b\n", "-- c\n-a\n+b\n"),
+    (flowed_header, "-- \r\n-a \r\n+b\n", "-- \r\n-a \r\n+b\n"),
+  )
+
+  expect_twins("{header}\n{start}{saved}", start + plain)
+  expect_twins(with_crlf("{header}\n{start}{saved}"), start + plain)
+}
+
+test "only the mail's own Content-Type says that it's flowed" {
+  (header, is_flowed) = each(
+    ("Content-Type:text/plain;format=flowed", true),
+    ("CONTENT-TYPE: TEXT/PLAIN; FORMAT=FLOWED;", true),
+    ("Content-Type:\n text/plain;\n\tformat=\"flowed\"\nTo: B", true),
+    ("Content-Type: text/x-patch; format = flowed (by the mailer)", true),
+    ("Content-Type: text/plain; name=\"a \\\" (b\"; format=flowed", true),
+    ("Content-Type: text/plain\nContent-Type: text/plain; format=flowed", true),
+    ("Content-Type: text/plain; delsp=yes", false),
+    ("Content-Type: text/plain; format=fixed", false),
+    ("Content-Type: text/plain; format=flowed2; x-format=flowed", false),
+    ("Content-Type: text/plain; name=\"a; format=flowed; b\"", false),
+    ("Content-Type: text/plain; name=\"a\\\"; format=flowed; b\"", false),
+    ("Content-Type: text/plain (not; format=flowed; at all)", false),
+    ("Content-Type: text/plain;\nSubject: a;\n format=flowed", false),
+    ("Subject: Read\n Content-Type: text/plain; format=flowed", false),
+    ("X-Content-Type: text/plain; format=flowed", false),
+    ("Subject: Read\n\nContent-Type: text/plain; format=flowed", false),
+    ("Content-Type: multipart/mixed; boundary=cut; format=flowed\n\n--cut", false),
+  )
+
+  saved = "{header}\n\n{if is_flowed { stuffed(diff) } else { diff }}"
+  expect_twins(saved, diff)
+  expect_twins(with_crlf(saved), diff)
+}

@@ -168,7 +168,7 @@ const stray_lines = [
   "@@ -",
 ]
 
-fn damaged(whole: [u8], insertions: [(u8, u8)], size: u8?) -> List<u8> {
+pub fn damaged(whole: [u8], insertions: [(u8, u8)], size: u8?) -> List<u8> {
   var lines = whole.split('\n').list()
   for (at, choice) in insertions {
     lines.insert(Int(at) % lines.size, stray_lines[Int(choice) % stray_lines.size])
