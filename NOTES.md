@@ -22,8 +22,6 @@
   So two patches that differ only in a new file that `diff` left out share a fingerprint. Refusing them
   would also refuse each patch from a tree with build output in it. diff's other notices, such as
   "Binary files differ", are known only in English, and are passed over in any other language.
-- **Should more of what mail does be undone?** A patch that's sent as `format=flowed` gets another
-  fingerprint than its original, with no warning. It could be decoded or refused.
 - **Should odd names be printed with escapes?** A control character or a byte that isn't UTF-8 is
   printed as U+FFFD, so two names that differ only in those look the same in the groups.
 
@@ -51,6 +49,14 @@
   in CR LF, mail did that, and one CR comes off each line that has one. The text around the diffs may
   have either ending, but a line inside one that has no CR gets the file refused, for "mixed line
   endings". If it ends in LF alone, every CR in the diffs is part of the edit.
+- A mail is flowed if a Content-Type header above the file's first empty line has `format=flowed`, and
+  isn't multipart. The header may be folded, in either case, and have quotes and comments.
+- In a flowed body, a line that's exactly `-- ` stays, and is joined to nothing. Any other loses one
+  leading space. If it then ends in a space, the next line is joined to it, and `delsp=yes` drops that
+  space. The result is read and checked like any patch. A mail can be both flowed and in CR LF.
+- A flowed file whose last line ends in a space was cut in the middle of that line, so it's refused if
+  the line is part of a diff.
+- A line number in a reason is that of the saved file. For a wrapped line, it's where the line begins.
 - Every name in the folder is looked at, whatever its suffix. A subfolder, or a file with no unified
   diff, is named as skipped, and doesn't change the exit code.
 - A file that can't be fingerprinted in full is named with the reason, the others are still grouped,

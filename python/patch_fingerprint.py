@@ -39,6 +39,9 @@ REMOVED_FILE_TIME = re.compile(
 )
 # An empty file is added or removed with no hunks. These begin its ids, in SHA-1 and in SHA-256.
 EMPTY_FILE_IDS = re.compile(rb"index (0+\.\.(e69de29|473a0f4)|(e69de29|473a0f4)\w*\.\.0+$)")
+CONTENT_TYPE = re.compile(rb"^content-type:(.*(?:\n[ \t].*)*)", re.IGNORECASE | re.MULTILINE)
+# A comment, a string in quotes, a semicolon or a word.
+HEADER_TOKEN = re.compile(rb'\([^)]*\)?|"((?:\\.|[^"\\])*)"?|(;)|([^ \t;"(]+)')
 BLANKS = re.compile(rb"[ \t]+")
 
 # The lines of git's header that are part of the edit, and those that depend on the rest of the file.
@@ -72,6 +75,10 @@ class BadPatch(Exception):
     """The patch can't be read in full, so a fingerprint might leave out part of its edit."""
 
 
+def _error_at(saved_at, reason):
+    return BadPatch("line %d: %s" % (saved_at + 1, reason))
+
+
 def _are_file_names(line, next_line):
     return line.startswith(b"--- ") and next_line.startswith(b"+++ ")
 
@@ -92,17 +99,72 @@ def _keeps_crs(lines):
     return at is not None and not lines[at].endswith(b"\r")
 
 
+class _ContentType:
+    """What a header, given as its lines, says about the body below it."""
+
+    def __init__(self, header):
+        text = b"\n".join(line.removesuffix(b"\r") for line in header)
+        value = b";".join(CONTENT_TYPE.findall(text)).replace(b"\n", b"")
+        fields = [bytearray()]
+        for quoted, semicolon, word in HEADER_TOKEN.findall(value):
+            if semicolon:
+                fields.append(bytearray())
+            fields[-1] += quoted + word
+
+        lowered = [field.lower() for field in fields]
+        is_multipart = any(field.startswith(b"multipart/") for field in lowered)
+        self.is_flowed = b"format=flowed" in lowered and not is_multipart
+        self.has_delsp = b"delsp=yes" in lowered
+
+
+def _unflow(saved, has_delsp, cr):
+    """Returns a flowed body's lines, and where each begins in `saved`. `cr` is mail's CR, if any."""
+    texts = [line.removesuffix(cr) for line in saved]
+    lines, starts, pieces = [], [], []
+    for at, text in enumerate(texts):
+        if not pieces:
+            starts.append(at)
+        goes_on = False
+        if text != b"-- ":
+            text = text.removeprefix(b" ")
+            if text.endswith(b" "):
+                goes_on = at + 1 < len(texts) and texts[at + 1] != b"-- "
+                text = text[:-1] if has_delsp else text
+        pieces.append(text)
+        if not goes_on:
+            lines.append(b"".join(pieces) + saved[at][len(texts[at]):])
+            pieces = []
+    return lines, starts
+
+
+def _decode(saved):
+    """Returns the lines as they were before any flowing, and where each begins in `saved`."""
+    body = next((at + 1 for at, line in enumerate(saved[:-1]) if line in (b"", b"\r")), 0)
+    content_type = _ContentType(saved[:body])
+    if not content_type.is_flowed:
+        return saved, range(len(saved))
+
+    # The first diff says whether the CRs are mail's, but it may be wrapped too, so try both ways.
+    for cr in (b"\r", b""):
+        lines, starts = _unflow(saved[body:], content_type.has_delsp, cr)
+        lines = saved[:body] + lines
+        if not _keeps_crs(lines):
+            break
+    return lines, [*range(body), *(body + start for start in starts)]
+
+
 class _Lines:
-    """A patch's lines, without their endings, and a position among them."""
+    """A patch's lines as they were before it was mailed, and a position among them."""
 
     def __init__(self, patch):
-        lines = patch.split(b"\n")
+        saved = patch.split(b"\n")
+        lines, self._starts = _decode(saved)
         has_mail_crs = b"\r\n" in patch and not _keeps_crs(lines)
         # Whatever follows the last line break is an unfinished line, which no hunk can use.
-        self.unfinished = lines.pop()
-        self._lacking_cr = set()
+        *lines, self.unfinished = lines
+        self._lacking_cr = set()  # These are positions among the saved lines.
         if has_mail_crs:
-            self._lacking_cr = {at for at, line in enumerate(lines) if line[-1:] != b"\r"}
+            self._lacking_cr = {at for at, line in enumerate(saved[:-1]) if line[-1:] != b"\r"}
             lines = [line.removesuffix(b"\r") for line in lines]
         self._lines = lines
         self._at = 0
@@ -124,8 +186,10 @@ class _Lines:
         """Returns the next line of a diff."""
         if self.at_end():
             raise self.error("the patch is cut short")
-        if self._at in self._lacking_cr:
-            raise self.error("the diff has mixed line endings")
+        if self._lacking_cr:
+            for at in range(self._starts[self._at], self._starts[self._at + 1]):
+                if at in self._lacking_cr:
+                    raise _error_at(at, "the diff has mixed line endings")
         self._at += 1
         return self._lines[self._at - 1]
 
@@ -135,7 +199,7 @@ class _Lines:
         return self._lines[self._at - 1]
 
     def error(self, reason, ahead=0):
-        return BadPatch("line %d: %s" % (self._at + ahead + 1, reason))
+        return _error_at(self._starts[self._at + ahead], reason)
 
 
 def _digest(parts):

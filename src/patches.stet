@@ -88,7 +88,7 @@ fn parse_hunk(lines: [[u8]]) -> Hunk? {
   }
 }
 
-pub fn parse(contents: [u8]) -> Patch {
+fn parse_plain(contents: [u8]) -> Patch {
   has_crlf = mail.has_crlf(contents)
   unix_contents = if has_crlf { contents.replace("\r\n", "\n") } else { copy contents }
   lines = unix_contents.split_inclusive('\n')
@@ -111,6 +111,15 @@ pub fn parse(contents: [u8]) -> Patch {
   }
 
   Patch { files, trailer: text, has_crlf }
+}
+
+// A flowed mail is read as its plain twin, so that's what the rewrites are written as. They then
+// check the module's decoding too.
+pub fn parse(contents: [u8]) -> Patch {
+  twin = mail.plain_twin(contents) else return parse_plain(contents)
+  parse_plain(twin.contents) catch e {
+    fail BadHunk { line_number: twin.line_numbers[e.line_number - 1] }
+  }
 }
 
 spec fn Line.written(self) -> [u8] { [@kind.mark] + @text + ['\n'] }

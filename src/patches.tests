@@ -78,3 +78,8 @@ test "any patch reads back as it was written" (drawn: Few<Few<DrawnHunk>>, has_c
   patch = Patch { files, trailer: "-- \n2.39.5\n".bytes, has_crlf }
   expect parse(patch.contents()) == patch
 }
+
+test "a damaged hunk in a flowed mail is reported at its line in the saved file" {
+  mail = "Content-Type: text/plain; format=flowed\n\nIt was \nwrapped.\n{names}@@ -1 \n+1 @@\n-a\n"
+  expect parse(mail.replace("\n", each("\n", "\r\n"))) fails BadHunk { line_number: 7 }
+}
