@@ -314,3 +314,19 @@ test "only the mail's own Content-Type says that it's flowed" {
   expect_twins(saved, diff)
   expect_twins(with_crlf(saved), diff)
 }
+
+const undecoded = "the mail has to be decoded first"
+
+const multipart_start = "{from_line}{headers}MIME-Version: 1.0\n"
+  + "Content-Type: multipart/mixed; boundary=\"cut\"\n\n--cut\n{flowed_header}\n"
+
+test "a flowed message with a plain attachment is grouped" {
+  attachment = "--cut\nContent-Type: text/x-patch\n\n{diff}\n--cut--\n"
+  expect_twins("{multipart_start}Here it is, as an \nattachment.\n\n{attachment}", original)
+}
+
+test "a diff in a flowed part is refused" {
+  footer = "--cut\nContent-Type: text/plain\n\nThe list's footer\n\n--cut--\n"
+  expect fingerprints.of_patch("{multipart_start}{stuffed(message + diff)}\n{footer}")
+    == :refused("line 13: {undecoded}")
+}
