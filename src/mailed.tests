@@ -330,3 +330,63 @@ test "a diff in a flowed part is refused" {
   expect fingerprints.of_patch("{multipart_start}{stuffed(message + diff)}\n{footer}")
     == :refused("line 13: {undecoded}")
 }
+
+// What a part of a mail can be inside.
+type Wrapper = mixed | alternative | forwarded | digest
+
+// Puts a part, with its header, inside another. `depth` keeps the boundaries apart.
+fn wrapped(part: [u8], wrapper: Wrapper, depth: Int) -> List<u8> {
+  // Each boundary begins with the one inside it. The parts beside this one have no diff.
+  boundary = "Cut={"x".repeat(depth)}"
+  flowed_text = "--{boundary}\n{flowed_header}\nIt was \nwrapped.\n\n"
+  plain_text = "--{boundary}\n\n--other\n{flowed_header}\nThat was quoted.\n\n"
+  (start, end) = match wrapper {
+    :mixed => (
+      "multipart/mixed;\n\tboundary=\"{boundary}\"\n\n{flowed_text}--{boundary} \n",
+      "\n{flowed_text}--{boundary}--\n",
+    )
+    :alternative => (
+      "Multipart/Alternative; Boundary={boundary}\n\n{plain_text}--{boundary}\n",
+      "\n{plain_text}--{boundary}--\n",
+    )
+    :forwarded => ("message/rfc822\n\nSubject: Fwd\n", "")
+    :digest => (
+      "multipart/digest; boundary={boundary}\n\n--{boundary}\n\nSubject: One\n",
+      "\n--{boundary}--\n",
+    )
+  }
+
+  concat(["Content-Type: {start}", part, end])
+}
+
+fn nested(part: [u8], wrappers: [Wrapper]) -> List<u8> {
+  var whole = copy part
+  for depth, wrapper in wrappers { whole = wrapped(whole, wrapper, depth) }
+  whole
+}
+
+test "wherever a diff's part is in a mail, it's refused exactly when its own header says flowed" (
+  diffs: Few<Diff>,
+  wrappers: Few<Wrapper>,
+  mailer: Mailer,
+) {
+  ending = if mailer.has_crlf { "\r\n" } else { "\n" }
+  lines = diff_lines(diffs)
+  plain = concat(["Content-Type: text/x-patch\n\n", ended(lines, "\n")])
+  expect_twins(nested(plain, wrappers).replace("\n", ending), plain)
+
+  // A mailer that names the format may have left the lines as they were.
+  sent = Mailer { ..mailer, has_crlf: false }.send(lines)
+  for part in [sent, plain.replace_first("text/x-patch", "text/x-patch; format=flowed")] {
+    saved = nested(part, wrappers)
+    header_at = saved.find_bytes(part) else panic("the part is missing")
+    line_number = lines_of(saved[..header_at]).size + 3
+    expect fingerprints.of_patch(saved.replace("\n", ending))
+      == :refused("line {line_number}: {undecoded}")
+  }
+}
+
+test "a boundary means nothing in a mail that isn't multipart" {
+  header = each("", "Content-Type: text/plain; boundary=cut\n")
+  expect_twins("{headers}{header}\nIt had\n\n--cut\n{flowed_header}\n{message}{diff}", original)
+}
