@@ -56,6 +56,9 @@
   space. The result is read and checked like any patch. A mail can be both flowed and in CR LF.
 - A flowed file whose last line ends in a space was cut in the middle of that line, so it's refused if
   the line is part of a diff.
+- The parts of a multipart or forwarded mail aren't decoded. A diff in one whose own header says
+  flowed, however deeply it's nested, gets the file refused. A flowed message beside a plain
+  attachment doesn't.
 - A line number in a reason is that of the saved file. For a wrapped line, it's where the line begins.
 - Every name in the folder is looked at, whatever its suffix. A subfolder, or a file with no unified
   diff, is named as skipped, and doesn't change the exit code.

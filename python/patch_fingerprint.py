@@ -11,6 +11,7 @@ import os
 import re
 
 GIT_HEADER = b"diff --git "
+EMPTY_LINES = (b"", b"\r")
 NO_FILE = b"/dev/null"
 HUNK_HEADER = re.compile(rb"@@ -\d{1,18}(?:,(\d{1,18}))? \+\d{1,18}(?:,(\d{1,18}))? @@")
 ANY_HUNK_HEADER = re.compile(rb"@@+ -")
@@ -64,6 +65,7 @@ DIFF_FRAGMENT = re.compile(
     rb"|(literal|delta) \d+\n" + BINARY_DATA.pattern
 )
 OUTSIDE_DIFF = "this line looks like part of an edit, but belongs to no diff"
+UNDECODED = "the mail has to be decoded first"
 ONLY_MENTIONED = "the patch doesn't say how this file changes"
 
 # How many of the old and of the new file's lines each kind of line stands for. Some mailers strip
@@ -102,9 +104,9 @@ def _keeps_crs(lines):
 class _ContentType:
     """What a header, given as its lines, says about the body below it."""
 
-    def __init__(self, header):
+    def __init__(self, header, default=b""):
         text = b"\n".join(line.removesuffix(b"\r") for line in header)
-        value = b";".join(CONTENT_TYPE.findall(text)).replace(b"\n", b"")
+        value = b";".join(CONTENT_TYPE.findall(text)).replace(b"\n", b"") or default
         fields = [bytearray()]
         for quoted, semicolon, word in HEADER_TOKEN.findall(value):
             if semicolon:
@@ -112,13 +114,19 @@ class _ContentType:
             fields[-1] += quoted + word
 
         lowered = [field.lower() for field in fields]
-        is_multipart = any(field.startswith(b"multipart/") for field in lowered)
-        self.is_flowed = b"format=flowed" in lowered and not is_multipart
+        self.is_multipart = any(field.startswith(b"multipart/") for field in lowered)
+        self.is_flowed = b"format=flowed" in lowered and not self.is_multipart
         self.has_delsp = b"delsp=yes" in lowered
+        self.default_for_parts = b"message/rfc822" if b"multipart/digest" in lowered else b""
+        self.is_mail = b"message/rfc822" in lowered and not self.is_flowed
+        self.boundaries = [
+            b"--" + field[len(b"boundary="):]
+            for field in fields if self.is_multipart and field.lower().startswith(b"boundary=")
+        ]
 
 
 def _unflow(saved, has_delsp, cr):
-    """Returns a flowed body's lines, and where each begins in `saved`. `cr` is mail's CR, if any."""
+    """Returns a flowed body's lines, and where each begins. `cr` is mail's CR, or is empty."""
     texts = [line.removesuffix(cr) for line in saved]
     lines, starts, pieces = [], [], []
     for at, text in enumerate(texts):
@@ -137,10 +145,44 @@ def _unflow(saved, has_delsp, cr):
     return lines, starts
 
 
+def _parts(saved):
+    """Yields the Content-Type of each part of a mail, at any depth, and where its body lies."""
+    defaults = {}  # For each boundary, the type of a part below it that names none.
+    start, content_type, default = 0, None, b""
+    for at, line in enumerate(saved):
+        if line.rstrip() in defaults:
+            if content_type:
+                yield content_type, start, at
+            start, content_type, default = at + 1, None, defaults[line.rstrip()]
+        elif not content_type and line in EMPTY_LINES:
+            start, content_type, default = at + 1, _ContentType(saved[start:at], default), b""
+            for boundary in content_type.boundaries:
+                defaults.update({boundary: content_type.default_for_parts, boundary + b"--": b""})
+            if content_type.is_mail:
+                content_type = None  # The enclosed mail's own header comes next.
+    if content_type:
+        yield content_type, start, len(saved)
+
+
+def _check_parts(saved):
+    """Refuses a diff in a flowed part, whether it shows before decoding or only after."""
+    for content_type, start, end in _parts(saved):
+        if not content_type.is_flowed:
+            continue
+        body = saved[start:end]
+        decoded = _unflow(body, content_type.has_delsp, b"\r")
+        for lines, starts in (decoded, (body, range(len(body)))):
+            at = _find_diff(lines)
+            if at is not None:
+                raise _error_at(start + starts[at], UNDECODED)
+
+
 def _decode(saved):
     """Returns the lines as they were before any flowing, and where each begins in `saved`."""
-    body = next((at + 1 for at, line in enumerate(saved[:-1]) if line in (b"", b"\r")), 0)
+    body = next((at + 1 for at, line in enumerate(saved[:-1]) if line in EMPTY_LINES), 0)
     content_type = _ContentType(saved[:body])
+    if content_type.is_multipart or content_type.is_mail:
+        _check_parts(saved)
     if not content_type.is_flowed:
         return saved, range(len(saved))
 
@@ -283,7 +325,7 @@ def _check_text(lines):
     if BINARY_NOTICE.match(lines.peek()):
         raise lines.error("the patch doesn't say how this binary file changes")
     if ENCODED_MAIL.match(lines.peek()):
-        raise lines.error("the mail has to be decoded first")
+        raise lines.error(UNDECODED)
 
 
 def _at_fragment(lines):
