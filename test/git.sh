@@ -52,3 +52,28 @@ git format-patch -q -v4 --no-signature --base=moved -o ../patches moved
 git format-patch -q -v5 --signature="$(printf 'Ann\n+1 555 0100')" -o ../patches moved
 "$PROGRAM" ../patches > ../out
 grep -qx '45 patches, 9 fingerprints, 9 shared' ../out
+
+# Saves a patch as a mailer does with format=flowed and delsp=yes, in lines of 20 bytes.
+flow() {
+  LC_ALL=C awk '
+    !in_body && $0 == "" { print "Content-Type: text/plain; format=flowed; delsp=yes"; in_body = 1 }
+    !in_body || $0 == "-- " { print; next }
+    {
+      for (rest = $0; length(rest) > 20 || rest ~ / $/; rest = substr(rest, 21)) {
+        print " " substr(rest, 1, 20) " "
+      }
+      print (rest ~ /^ / ? " " : "") rest
+    }'
+}
+
+# A mail program puts its own first line above what came in CR LF.
+add_crs() { sed '2,$s/$/\r/'; }
+
+for patch in ../patches/0*; do
+  flow < "$patch" > "$patch.flowed"
+  add_crs < "$patch" > "$patch.crlf"
+  flow < "$patch" | add_crs > "$patch.both"
+done
+"$PROGRAM" ../patches > ../out
+grep -qx '72 patches, 9 fingerprints, 9 shared' ../out
+[ "$(grep -c ' is shared by 8 patches$' ../out)" = 9 ]
