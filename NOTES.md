@@ -1,41 +1,39 @@
 # Notes
 
 ## Open questions
-- **Do the unchanged lines around an edit count?** SPEC.md doesn't say. They do here, since the same
-  line added in two places is two different edits. So a patch gets a new fingerprint if a rebase
-  changes its context lines, or if it's exported with more or fewer of them.
-- **Is a change of indentation a different edit?** SPEC.md asks both that runs of spaces and tabs
-  are ignored and that a changed character is noticed. The first wins: a run of any length counts as
-  one space, though it's never the same as no space. So two patches that differ only in how deeply
-  they indent a line share a fingerprint, even in Python or a Makefile.
-- **What if only its position tells one edit from another?** Line numbers are ignored, so the same
-  change between the same context lines is the same edit wherever it is in the file. That's most
-  likely with patches that have no context (`-U0`). The function name after `@@` doesn't count,
-  since a rebase can change it.
-- **What about damage that leaves a well-formed patch?** It gets the fingerprint of what's left, so
-  rule 2 can't hold for the edit that was meant. That covers a patch that's cut off between hunks or
-  files, a hunk's last line that a mailer wrapped, a first diff that lost all its headers and reads as
-  message, and leftover lines that read as a signature. Most cuts would be caught by refusing a patch
-  that disagrees with its diffstat, but so would patches that were edited by hand. A wrapped line would
-  be caught by refusing text straight after a hunk, but so would a "Thanks" there.
-- **Is "Only in" from `diff -r` part of the edit?** It isn't here, since `patch` does nothing for it.
-  So two patches that differ only in a new file that `diff` left out share a fingerprint. Refusing them
-  would also refuse each patch from a tree with build output in it. diff's other notices, such as
-  "Binary files differ", are known only in English, and are passed over in any other language.
-- **Should odd names be printed with escapes?** A control character or a byte that isn't UTF-8 is
-  printed as U+FFFD, so two names that differ only in those look the same in the groups.
+- **What if a flowed line ends in a space, and there's no line to join to it?** At the end of the file
+  it's taken for a line that was cut, and is refused if it's part of a diff, as `git am` does. Above a
+  `-- ` it ends there, and `delsp=yes` still drops the space.
+- **What if a later mail in the file is flowed?** Only the first header counts. So a flowed patch
+  that's saved in one file below a plain cover letter isn't decoded, and can get another fingerprint
+  with no warning, against rule 8. Refusing it would also refuse a message that quotes such a header.
 
 ## Rules that must always hold
 1. A patch keeps its fingerprint when its hunks' line numbers move, when runs of spaces and tabs in
    its changed lines grow or shrink, and when the hunks of a file are reordered.
-2. Different edits never share a fingerprint. One changed character is enough to tell them apart.
+2. Different edits never share a fingerprint, within the limits that README.md gives. One changed
+   character is enough to tell them apart.
 3. Patches are grouped when their fingerprints are equal, and only then.
 4. Every fingerprint is 40 lowercase hex characters. Anything else is refused as it arrives.
 5. No patch goes missing: it's in one group, or I'm told why it isn't.
 6. If the module fails a check, I'm told, and the command doesn't exit with 0.
 7. The module can read my folder of patches, but can't change it or read my other files.
+8. A patch has the same fingerprint whether it's saved plain, flowed or with mail's CR LF, or else I'm
+   told why it has none.
+9. Undoing what mail did never merges different edits. A CR that belongs to the patched file counts.
 
 ## Other rules
+The owner has decided these:
+- Context lines count. So a patch gets a new fingerprint if a rebase changes them, or if it's exported
+  with more or fewer of them.
+- Depth of indentation doesn't count. A run of spaces and tabs is one space, but never no space.
+- Position doesn't count: neither the line numbers nor the function name after `@@`.
+- Damage that leaves a well-formed patch gets the fingerprint of what's left. The diffstat isn't compared.
+- "Only in" from `diff -r` isn't part of the edit, and diff's notices are known only in English.
+- In a name, a control character or a byte that isn't UTF-8 is printed as U+FFFD, so two names can
+  look the same.
+
+The rest:
 - A fingerprint covers file names as they're written (with `a/` and `b/`), modes, renames, copies and
   a missing final newline. It ignores the mail, times, `index` lines and the order of different files.
 - Diffs with the same `+++` name count in their order. Under two names, as when one removes a file and
@@ -54,8 +52,6 @@
 - In a flowed body, a line that's exactly `-- ` stays, and is joined to nothing. Any other loses one
   leading space. If it then ends in a space, the next line is joined to it, and `delsp=yes` drops that
   space. The result is read and checked like any patch. A mail can be both flowed and in CR LF.
-- A flowed file whose last line ends in a space was cut in the middle of that line, so it's refused if
-  the line is part of a diff.
 - The parts of a multipart or forwarded mail aren't decoded. A diff in one whose own header says
   flowed, however deeply it's nested, gets the file refused. A flowed message beside a plain
   attachment doesn't.
