@@ -331,6 +331,14 @@ test "a diff in a flowed part is refused" {
     == :refused("line 13: {undecoded}")
 }
 
+test "a flowed patch that's saved below a plain cover letter is refused" {
+  letter = "{from_line}{headers}\nHere it comes.\n\n"
+  expect fingerprints.of_patch(letter + flowed_mail(flowed_header))
+    == :refused("line 15: {undecoded}")
+  expect_twins(letter + original, original)
+  expect_twins("{letter}From the report:\n{flowed_header}\n{message}{diff}", original)
+}
+
 // What a part of a mail can be inside.
 type Wrapper = mixed | alternative | forwarded | digest
 
