@@ -340,7 +340,7 @@ test "a flowed patch that's saved below a plain cover letter is refused" {
 }
 
 // What a part of a mail can be inside.
-type Wrapper = mixed | alternative | forwarded | digest
+type Wrapper = mixed | alternative | forwarded | digest | mailbox
 
 // Puts a part, with its header, inside another. `depth` keeps the boundaries apart.
 fn wrapped(part: [u8], wrapper: Wrapper, depth: Int) -> List<u8> {
@@ -358,6 +358,7 @@ fn wrapped(part: [u8], wrapper: Wrapper, depth: Int) -> List<u8> {
       "\n{plain_text}--{boundary}--\n",
     )
     :forwarded => ("message/rfc822\n\nSubject: Fwd\n", "")
+    :mailbox => ("text/plain\n\nA letter.\n\nFrom a@example.org  Thu Jan  7 10:00:00 2027\n", "")
     :digest => (
       "multipart/digest; boundary={boundary}\n\n--{boundary}\n\nSubject: One\n",
       "\n--{boundary}--\n",
