@@ -4,9 +4,9 @@
 - **What if a flowed line ends in a space, and there's no line to join to it?** At the end of the file
   it's taken for a line that was cut, and is refused if it's part of a diff, as `git am` does. Above a
   `-- ` it ends there, and `delsp=yes` still drops the space.
-- **What if a later mail in the file is flowed?** Only the first header counts. So a flowed patch
-  that's saved in one file below a plain cover letter isn't decoded, and can get another fingerprint
-  with no warning, against rule 8. Refusing it would also refuse a message that quotes such a header.
+- **What about a plain patch that's saved in one file below a flowed cover letter?** The first header
+  decides for the whole file, so the patch is decoded too. Its context lines lose a space, which
+  usually gets it refused. If they're all indented, one with just one space changes its fingerprint.
 
 ## Rules that must always hold
 1. A patch keeps its fingerprint when its hunks' line numbers move, when runs of spaces and tabs in
@@ -52,9 +52,9 @@ The rest:
 - In a flowed body, a line that's exactly `-- ` stays, and is joined to nothing. Any other loses one
   leading space. If it then ends in a space, the next line is joined to it, and `delsp=yes` drops that
   space. The result is read and checked like any patch. A mail can be both flowed and in CR LF.
-- The parts of a multipart or forwarded mail aren't decoded. A diff in one whose own header says
-  flowed, however deeply it's nested, gets the file refused. A flowed message beside a plain
-  attachment doesn't.
+- The parts of a multipart mail aren't decoded, and nor is a forwarded mail or a later one in the file.
+  A diff in one whose own header says flowed, however deeply it's nested, gets the file refused. A
+  flowed message beside a plain attachment doesn't.
 - A line number in a reason is that of the saved file. For a wrapped line, it's where the line begins.
 - Every name in the folder is looked at, whatever its suffix. A subfolder, or a file with no unified
   diff, is named as skipped, and doesn't change the exit code.

@@ -40,6 +40,9 @@ REMOVED_FILE_TIME = re.compile(
 )
 # An empty file is added or removed with no hunks. These begin its ids, in SHA-1 and in SHA-256.
 EMPTY_FILE_IDS = re.compile(rb"index (0+\.\.(e69de29|473a0f4)|(e69de29|473a0f4)\w*\.\.0+$)")
+# In a mailbox, each mail begins with its sender and a date.
+MAIL_START = re.compile(rb"From \S+ +\w{3} \w{3} +\d+ \d\d:\d\d")
+LATER_MAIL = re.compile(rb"\n" + MAIL_START.pattern)
 CONTENT_TYPE = re.compile(rb"^content-type:(.*(?:\n[ \t].*)*)", re.IGNORECASE | re.MULTILINE)
 # A comment, a string in quotes, a semicolon or a word.
 HEADER_TOKEN = re.compile(rb'\([^)]*\)?|"((?:\\.|[^"\\])*)"?|(;)|([^ \t;"(]+)')
@@ -146,7 +149,7 @@ def _unflow(saved, has_delsp, cr):
 
 
 def _parts(saved):
-    """Yields the Content-Type of each part of a mail, at any depth, and where its body lies."""
+    """Yields the Content-Type of each mail and part, at any depth, and where its body lies."""
     defaults = {}  # For each boundary, the type of a part below it that names none.
     start, content_type, default = 0, None, b""
     for at, line in enumerate(saved):
@@ -154,6 +157,9 @@ def _parts(saved):
             if content_type:
                 yield content_type, start, at
             start, content_type, default = at + 1, None, defaults[line.rstrip()]
+        elif content_type and not content_type.is_flowed and MAIL_START.match(line):
+            yield content_type, start, at
+            start, content_type = at + 1, None
         elif not content_type and line in EMPTY_LINES:
             start, content_type, default = at + 1, _ContentType(saved[start:at], default), b""
             for boundary in content_type.boundaries:
@@ -165,7 +171,7 @@ def _parts(saved):
 
 
 def _check_parts(saved):
-    """Refuses a diff in a flowed part, whether it shows before decoding or only after."""
+    """Refuses a diff in a flowed part or later mail, even one that shows only after decoding."""
     for content_type, start, end in _parts(saved):
         if not content_type.is_flowed:
             continue
@@ -177,13 +183,13 @@ def _check_parts(saved):
                 raise _error_at(start + starts[at], UNDECODED)
 
 
-def _decode(saved):
+def _decode(saved, has_later_mail):
     """Returns the lines as they were before any flowing, and where each begins in `saved`."""
     body = next((at + 1 for at, line in enumerate(saved[:-1]) if line in EMPTY_LINES), 0)
     content_type = _ContentType(saved[:body])
-    if content_type.is_multipart or content_type.is_mail:
-        _check_parts(saved)
     if not content_type.is_flowed:
+        if content_type.is_multipart or content_type.is_mail or has_later_mail:
+            _check_parts(saved)
         return saved, range(len(saved))
 
     # The first diff says whether the CRs are mail's, but it may be wrapped too, so try both ways.
@@ -200,7 +206,7 @@ class _Lines:
 
     def __init__(self, patch):
         saved = patch.split(b"\n")
-        lines, self._starts = _decode(saved)
+        lines, self._starts = _decode(saved, LATER_MAIL.search(patch))
         has_mail_crs = b"\r\n" in patch and not _keeps_crs(lines)
         # Whatever follows the last line break is an unfinished line, which no hunk can use.
         *lines, self.unfinished = lines

@@ -1,6 +1,8 @@
 // Undoes what mail did to a patch, so that the checks can read it. This shares no code with the
 // Python module that it's used to check.
 
+const header_name = "content-type:"
+
 fn first_line_of_diffs(contents: [u8]) -> [u8]? {
   var previous = contents[..0]
   for line in contents.split('\n') {
@@ -23,15 +25,14 @@ fn without_cr(line: [u8]) -> [u8] { line.strip_suffix("\r") else line }
 
 // Unfolds the header's Content-Type. If there are several, a semicolon comes between them.
 fn content_type(header: [u8]) -> List<u8> {
-  name = "content-type:"
   var value = List<u8>(), is_inside = false
   for saved in header.split('\n') {
     line = without_cr(saved)
     if line.first() is some(' ' | '\t') {
       if is_inside { value.extend(line) }
     } else {
-      is_inside = line.starts_with_no_case_ascii(name)
-      if is_inside { value.extend(concat([";", line[name.size..]])) }
+      is_inside = line.starts_with_no_case_ascii(header_name)
+      if is_inside { value.extend(concat([";", line[header_name.size..]])) }
     }
   }
 
@@ -63,15 +64,24 @@ fn fields_of(value: [u8]) -> List<List<u8>> {
   fields
 }
 
+// Leaves no header that says that decoded text is flowed. No line of a diff can begin like one.
+fn with_content_types_renamed(contents: [u8]) -> List<u8> {
+  var renamed = List<u8>()
+  for line in contents.split_inclusive('\n') {
+    if line.starts_with_no_case_ascii(header_name) { renamed.extend("Sent-") }
+    renamed.extend(line)
+  }
+
+  renamed
+}
+
 // `line_numbers` says where each line of the contents begins in the saved file.
 pub data Twin { contents: List<u8>, line_numbers: List<Int> }
 
 // `cr` is the CR that mail put before each LF, or is empty.
 fn unflow(header: [u8], body: [u8], has_delsp: Bool, cr: [u8]) -> Twin {
-  // An empty line goes first, so that what was the header no longer says that the rest is flowed.
   header_size = header.count(byte => byte == '\n')
-  var contents = concat(["\n", header])
-  var line_numbers = [1] + List.filled_by(header_size + 1, at => at + 1)
+  var contents = copy header, line_numbers = List.filled_by(header_size + 1, at => at + 1)
 
   lines = body.split('\n').list()
   texts = lines.map(line => line.strip_suffix(cr) else line)
@@ -89,7 +99,7 @@ fn unflow(header: [u8], body: [u8], has_delsp: Bool, cr: [u8]) -> Twin {
     }
   }
 
-  Twin { contents, line_numbers }
+  Twin { contents: with_content_types_renamed(contents), line_numbers }
 }
 
 // The size of the header with its empty line, or none if there's no empty line.

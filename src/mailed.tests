@@ -336,6 +336,7 @@ test "a flowed patch that's saved below a plain cover letter is refused" {
   expect fingerprints.of_patch(letter + flowed_mail(flowed_header))
     == :refused("line 15: {undecoded}")
   expect_twins(letter + original, original)
+  expect_twins(letter.replace(headers, flowed_header) + flowed_mail(flowed_header), original)
   expect_twins("{letter}From the report:\n{flowed_header}\n{message}{diff}", original)
 }
 
