@@ -1,12 +1,11 @@
 # Notes
 
 ## Open questions
-- **What if a flowed line ends in a space, and there's no line to join to it?** At the end of the file
-  it's taken for a line that was cut, and is refused if it's part of a diff, as `git am` does. Above a
-  `-- ` it ends there, and `delsp=yes` still drops the space.
-- **What about a plain patch that's saved in one file below a flowed cover letter?** The first header
-  decides for the whole file, so the patch is decoded too. Its context lines lose a space, which
-  usually gets it refused. If they're all indented, one with just one space changes its fingerprint.
+- **Does a revert count if its own file is refused or skipped?** It does, as far as its message can be
+  read, since `applied` would have you close a mail whose patch was taken out again. A mail with no
+  diff counts only if it has a `From ` line with an ID, and isn't a cover letter (`[PATCH 0/3]`).
+- **Is a plain diff from or to `/dev/null` the same creation or removal as git's?** It's one more
+  change, and is taken to have mode 100644. So against a commit with another mode it's only `partly`.
 
 ## Rules that must always hold
 1. A patch keeps its fingerprint when its hunks' line numbers move, when runs of spaces and tabs in
@@ -15,12 +14,17 @@
    character is enough to tell them apart.
 3. Patches are grouped when their fingerprints are equal, and only then.
 4. Every fingerprint is 40 lowercase hex characters. Anything else is refused as it arrives.
-5. No patch goes missing: it's in one group, or I'm told why it isn't.
+5. No patch goes missing: it's in one group, or with `--history` each patch in INBOX gets exactly one
+   verdict, or I'm told why not.
 6. If the module fails a check, I'm told, and the command doesn't exit with 0.
-7. The module can read my folder of patches, but can't change it or read my other files.
+7. The module can read the one or two folders that I name, but can't change them or read my other files.
 8. A patch has the same fingerprint whether it's saved plain, flowed or with mail's CR LF, or else I'm
    told why it has none.
 9. Undoing what mail did never merges different edits. A CR that belongs to the patched file counts.
+10. I'm told `applied` only if a standing commit has the patch's fingerprint.
+11. I'm never told `new` if a commit has all the patch's changes, or if part of HISTORY was refused.
+12. Moving a patch's line numbers, resizing its runs of blanks or reordering its hunks doesn't change
+    its verdict.
 
 ## Other rules
 The owner has decided these:
@@ -32,6 +36,11 @@ The owner has decided these:
 - "Only in" from `diff -r` isn't part of the edit, and diff's notices are known only in English.
 - In a name, a control character or a byte that isn't UTF-8 is printed as U+FFFD, so two names can
   look the same.
+- A flowed line that ends in a space, and has no line to join to it, ends there, and `delsp=yes` still
+  drops the space. At the end of the file it's taken for a line that was cut, and is refused if it's
+  part of a diff.
+- A diff in a later mail, saved in one file below a flowed one, is refused with "the mail has to be
+  decoded first", with or without `--history`.
 
 The rest:
 - A fingerprint covers file names as they're written (with `a/` and `b/`), modes, renames, copies and
@@ -73,9 +82,23 @@ The rest:
   `diff -r` does for a link or for a file that became a folder. The message, above its `---`, may
   quote those lines.
 - A folder whose path has a line break is refused, with exit code 2.
-- After a failed check the groups are still printed, with a warning, and the exit code is 1 even if a
-  file was also refused. If the module crashes or gives a malformed answer, no groups are printed.
+- After a failed check the groups or verdicts are still printed, with a warning, and the exit code is 1
+  even if a file was also refused. If the module crashes or gives a malformed answer, none are printed.
 - Shared fingerprints are printed first. Otherwise, groups and their patches are in order of name.
 - The characters that the checks change are the first, a middle one and the last of the added lines,
   and the same of the removed lines. A rewrite that would change nothing isn't tried or counted.
 - The module and the checks each read the files, so one that changes during a run can fail a check.
+
+With `--history`:
+- Warnings name a file as `FOLDER/name`, and INBOX's come first. If either folder can't be read, there
+  are no verdicts.
+- A change ends at a context line or at the end of its hunk. The order of its lines counts, and so does
+  a missing final newline on one of them.
+- A line is blank if it has only spaces and tabs, and perhaps a CR at its end. Changes of blank lines
+  count in "1 of 3 changes", and for `likely` and `reverted`.
+- A mode, a rename or the like is the same change whether or not the file's lines change too.
+- A commit's message is its subject, without the `[PATCH]`, and its text down to the last `---` above
+  its diff. A revert's ID has to be the same hex digits as the `From ` line's, and no more.
+- A commit that's undone stays undone if its revert is reverted. A revert in INBOX undoes nothing.
+- Of several Subject headers the first is shown, and an empty one is none. A tab that begins a folded
+  line is shown as a space. An encoded word that's malformed, or isn't in UTF-8, is left as it is.
