@@ -170,17 +170,27 @@ def _parts(saved):
         yield content_type, start, len(saved)
 
 
+def _refuse_diff(saved, start, end, has_delsp):
+    """Refuses a diff among these lines, even one that shows only after decoding."""
+    body = saved[start:end]
+    for lines, starts in (_unflow(body, has_delsp, b"\r"), (body, range(len(body)))):
+        at = _find_diff(lines)
+        if at is not None:
+            raise _error_at(start + starts[at], UNDECODED)
+
+
 def _check_parts(saved):
-    """Refuses a diff in a flowed part or later mail, even one that shows only after decoding."""
+    """Refuses a diff in a flowed part or later mail."""
     for content_type, start, end in _parts(saved):
-        if not content_type.is_flowed:
-            continue
-        body = saved[start:end]
-        decoded = _unflow(body, content_type.has_delsp, b"\r")
-        for lines, starts in (decoded, (body, range(len(body)))):
-            at = _find_diff(lines)
-            if at is not None:
-                raise _error_at(start + starts[at], UNDECODED)
+        if content_type.is_flowed:
+            _refuse_diff(saved, start, end, content_type.has_delsp)
+
+
+def _check_later_mails(saved, body):
+    """Refuses a diff in a mail below a flowed one, however that later mail was sent."""
+    start = next((at for at in range(body, len(saved)) if MAIL_START.match(saved[at])), len(saved))
+    for has_delsp in (True, False):
+        _refuse_diff(saved, start, len(saved), has_delsp)
 
 
 def _decode(saved, has_later_mail):
@@ -191,6 +201,8 @@ def _decode(saved, has_later_mail):
         if content_type.is_multipart or content_type.is_mail or has_later_mail:
             _check_parts(saved)
         return saved, range(len(saved))
+    if has_later_mail:
+        _check_later_mails(saved, body)
 
     # The first diff says whether the CRs are mail's, but it may be wrapped too, so try both ways.
     for cr in (b"\r", b""):

@@ -336,8 +336,34 @@ test "a flowed patch that's saved below a plain cover letter is refused" {
   expect fingerprints.of_patch(letter + flowed_mail(flowed_header))
     == :refused("line 15: {undecoded}")
   expect_twins(letter + original, original)
-  expect_twins(letter.replace(headers, flowed_header) + flowed_mail(flowed_header), original)
   expect_twins("{letter}From the report:\n{flowed_header}\n{message}{diff}", original)
+}
+
+const flowed_letter = "{from_line}{flowed_header}\nOne patch follows.\n\n"
+
+test "a diff that's saved below a flowed mail is refused, whether it's plain or flowed" {
+  (later, line_number) = each((original, 13), (flowed_mail(flowed_header), 14))
+  saved = flowed_letter + later
+  expected = Answer.refused("line {line_number}: {undecoded}")
+  expect fingerprints.of_patch(saved) == expected
+  expect fingerprints.of_patch(with_crlf(saved)) == expected
+}
+
+test "so is one whose context would survive decoding" {
+  indented = "--- a/f\n+++ b/f\n@@ -1,3 +1,3 @@\n  say one\n- say two\n+ say TWO\n  say three\n"
+  expect fingerprints.of_patch("{flowed_letter}{from_line}{headers}\n{indented}")
+    == :refused("line 10: {undecoded}")
+}
+
+test "so is one that any mailer flowed" (diffs: Few<Diff>, mailer: Mailer) {
+  saved = concat([flowed_letter, from_line, mailer.send(diff_lines(diffs))])
+  expect fingerprints.of_patch(saved) is :refused(reason) and reason.ends_with(undecoded)
+}
+
+test "a flowed patch can have a reply below it, or quote the start of a mail" {
+  expect_twins("{flowed_mail(flowed_header)}{from_line}{headers}\nThanks.\n", original)
+  expect_twins("{flowed_letter} {from_line}{headers}\n{stuffed(message + diff)}", original)
+  expect fingerprints.of_patch(flowed_letter + flowed_letter) == :no_diff
 }
 
 // What a part of a mail can be inside.
