@@ -4,8 +4,11 @@ A fingerprint stands for the edit that a patch makes. It covers the files' names
 lines of each hunk. It leaves out the mail around the diff, line numbers, the order of files and
 hunks, and the length of each run of spaces and tabs.
 
+The module also splits an edit into its changes, which leave out the context too.
+
 This module needs only the standard library. It works on bytes, since a patch can be in any encoding.
 """
+import collections
 import hashlib
 import os
 import re
@@ -47,6 +50,8 @@ CONTENT_TYPE = re.compile(rb"^content-type:(.*(?:\n[ \t].*)*)", re.IGNORECASE | 
 # A comment, a string in quotes, a semicolon or a word.
 HEADER_TOKEN = re.compile(rb'\([^)]*\)?|"((?:\\.|[^"\\])*)"?|(;)|([^ \t;"(]+)')
 BLANKS = re.compile(rb"[ \t]+")
+# In a hunk as it counts in the fingerprint: a blank line, or the note of a missing newline.
+BLANK_CHANGE = re.compile(rb"[-+] ?\r?|\\")
 
 # The lines of git's header that are part of the edit, and those that depend on the rest of the file.
 EDIT_HEADERS = (
@@ -74,6 +79,9 @@ ONLY_MENTIONED = "the patch doesn't say how this file changes"
 # How many of the old and of the new file's lines each kind of line stands for. Some mailers strip
 # the space from an empty context line.
 LINE_COUNTS = {b" ": (1, 1), b"": (1, 1), b"-": (1, 0), b"+": (0, 1)}
+
+# One file's diff. `git_line` may be None, and `headers` is what counts besides the names and hunks.
+_File = collections.namedtuple("_File", "git_line names headers hunks")
 
 
 class BadPatch(Exception):
@@ -421,7 +429,7 @@ def _read_unified_diff(lines):
 
 
 def _read_file(lines):
-    """Returns the names in the next file's diff, and a digest of that diff."""
+    """Returns the next file's diff."""
     git_line, headers, blob_ids, promises_changes = None, [], None, False
     if lines.peek().startswith(GIT_HEADER):
         git_line = lines.take()
@@ -448,20 +456,21 @@ def _read_file(lines):
         raise lines.error("the patch is cut short")
 
     _skip_text_after_diff(lines, is_binary)
-    return names, _digest([_digest(names), _digest(headers), _digest(sorted(map(_digest, hunks)))])
+    return _File(git_line, names, headers, hunks)
 
 
 def _in_order_of_name(files):
     """Returns the diffs' digests. Those that write one file stay in the order that they apply."""
     by_file = {}
-    for names, digest in files:
+    for _, names, headers, hunks in files:
+        digest = _digest([_digest(names), _digest(headers), _digest(sorted(map(_digest, hunks)))])
         name = names[0] if names[-1] == b"+++ " + NO_FILE else names[-1]
         by_file.setdefault(name, (names, []))[1].append(digest)
     return [digest for _, digests in sorted(by_file.values()) for digest in digests]
 
 
-def fingerprint(patch):
-    """Returns 40 lowercase hex characters, or None if there's no diff. Raises BadPatch."""
+def _read_files(patch):
+    """Returns each file's diff. Raises BadPatch."""
     lines = _Lines(patch)
     files, has_ended, fragment, notice = [], False, None, None
     while not lines.at_end():
@@ -481,11 +490,54 @@ def fingerprint(patch):
                 has_ended = True
     if lines.unfinished.startswith((GIT_HEADER, b"@@")):
         raise lines.error("the patch is cut short")
-    if not files:
-        return None
-    if fragment or notice:
+    if files and (fragment or notice):
         raise fragment or notice
-    return _digest(_in_order_of_name(files)).hex()[:40]
+    return files
+
+
+def fingerprint(patch):
+    """Returns 40 lowercase hex characters, or None if there's no diff. Raises BadPatch."""
+    files = _read_files(patch)
+    return _digest(_in_order_of_name(files)).hex()[:40] if files else None
+
+
+def _runs(hunk):
+    """Returns each unbroken run of removed and added lines, with any note of a missing newline."""
+    runs = [[]]
+    for line in hunk:
+        if line.startswith(b" "):
+            runs.append([])
+        elif line != b"\\" or runs[-1]:
+            runs[-1].append(line)
+    return [run for run in runs if run]
+
+
+def _rest_of_edit(file):
+    """Returns the lines that say what a diff does besides its hunks, if it does anything."""
+    if file.headers:
+        # Git's line names the file in the same way whether or not hunks follow.
+        names = [file.git_line] if file.git_line else file.names
+        return names + [line for line in file.headers if line != file.git_line]
+
+    # A plain diff can create or remove a file too. It's given the header that git would write.
+    old, new = (name[len(b"--- "):] for name in file.names)
+    if old == NO_FILE and new.startswith(b"b/"):
+        return [b"%sa/%s %s" % (GIT_HEADER, new[2:], new), b"new file mode 100644"]
+    if new == NO_FILE and old.startswith(b"a/"):
+        return [b"%s%s b/%s" % (GIT_HEADER, old, old[2:]), b"deleted file mode 100644"]
+    return file.names if NO_FILE in (old, new) else []
+
+
+def changes(patch):
+    """Yields a digest of each change, and whether it's only of blank lines. Raises BadPatch."""
+    for file in _read_files(patch):
+        names = _digest(file.names)
+        for hunk in file.hunks:
+            for run in _runs(hunk):
+                yield _digest([b"lines", names, *run]), all(map(BLANK_CHANGE.fullmatch, run))
+        rest = _rest_of_edit(file)
+        if rest:
+            yield _digest([b"rest", *rest]), False
 
 
 def _fingerprint_entry(entry):

@@ -59,6 +59,8 @@ StandIn is Fingerprinter {
   fn fingerprint_folder(self, _folder: grants.Readable) -> Fingerprinter.fingerprint_folder {
     :ok([])
   }
+
+  fn list_changes(self, _patch: [u8]) -> Fingerprinter.list_changes { :ok([]) }
 }
 
 fn checks_of(contents: [u8]) -> Checks {

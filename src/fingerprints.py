@@ -1,7 +1,7 @@
 """The Python side of fingerprints.stet, which turns the module's results into Stet's types."""
 import patch_fingerprint
 from patch_fingerprint import BadPatch
-from stet import Answer, Entry
+from stet import Answer, Change, Entry
 
 
 def _answer(outcome) -> Answer:
@@ -28,3 +28,7 @@ def fingerprint_patch(patch: bytes) -> Answer:
 def fingerprint_folder(folder: str) -> list[Entry]:
     outcomes = patch_fingerprint.fingerprint_folder(_path_bytes(folder))
     return [Entry(name, _answer(outcome)) for name, outcome in outcomes]
+
+
+def list_changes(patch: bytes) -> list[Change]:
+    return [Change(digest, is_blank) for digest, is_blank in patch_fingerprint.changes(patch)]

@@ -12,6 +12,10 @@ pub type Answer =
 // The name is bytes, since a file's name needn't be UTF-8.
 pub data Entry { name: List<u8>, answer: Answer }
 
+// An unbroken run of removed and added lines, or the rest of a file's edit. The digest covers the
+// file's names, but no context and no position.
+pub data Change { digest: List<u8>, is_blank: Bool }
+
 pub fn is_fingerprint(text: Str) -> Bool {
   claim result == (text.size == 40 and every byte in text.bytes { "0123456789abcdef".has(byte) })
 
@@ -29,6 +33,9 @@ pub port Fingerprinter {
   fingerprint_folder(folder: grants.Readable) readonly within forever
     -> ok(List<Entry>) | failed(glue.LibraryError)
     guarded claim if result is :ok(entries) { entries.all(entry => entry.answer.is_well_formed()) }
+
+  // This is for a patch that has a fingerprint. A change that's made twice is listed twice.
+  list_changes(patch: [u8]) readonly within forever -> ok(List<Change>) | failed(glue.LibraryError)
 }
 
 pub type ModuleError = raised(Text) | bad_answer | no_answer
@@ -76,6 +83,25 @@ pub fn of_folder(folder: grants.Readable) -> List<Entry> {
 
   match reply {
     :ok(entries) => entries
+    :failed(error) => fail ModuleError.raised(error.message)
+    :malformed => fail ModuleError.bad_answer
+    :timed_out | :canceled => fail ModuleError.no_answer
+  }
+}
+
+pub fn changes_of(patch: [u8]) -> List<Change> {
+  claim if succeeds {
+    any Fingerprinter.list_changes(given) returned reply {
+      given == patch and reply is :ok(changes) and changes == result
+    }
+  }
+
+  reply = tasks.isolated(() => Fingerprinter.list_changes(patch)) catch _ {
+    fail ModuleError.bad_answer
+  }
+
+  match reply {
+    :ok(changes) => changes
     :failed(error) => fail ModuleError.raised(error.message)
     :malformed => fail ModuleError.bad_answer
     :timed_out | :canceled => fail ModuleError.no_answer

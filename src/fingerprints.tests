@@ -357,6 +357,8 @@ FixedAnswer is Fingerprinter {
       Entry { name: ['b'], answer: :fingerprint(@text) },
     ])
   }
+
+  fn list_changes(self, _patch: [u8]) -> Fingerprinter.list_changes { :ok([]) }
 }
 
 test "40 lowercase hex characters are accepted" {

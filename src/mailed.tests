@@ -33,6 +33,7 @@ fn expect_twins(saved: [u8], plain: [u8]) {
   expected = outcome(plain)
   expect expected.0 is :fingerprint(_)
   expect outcome(saved) == expected
+  expect fingerprints.changes_of(saved) == fingerprints.changes_of(plain)
 }
 
 fn with_crlf(text: Str) -> Text { text.replace("\n", "\r\n") }

@@ -138,6 +138,8 @@ Shouting is Fingerprinter {
   fn fingerprint_folder(self, _folder: grants.Readable) -> Fingerprinter.fingerprint_folder {
     :ok(inbox.map(((name, _)) => Entry { name: name.bytes, answer: :fingerprint("A".repeat(40)) }))
   }
+
+  fn list_changes(self, _patch: [u8]) -> Fingerprinter.list_changes { :ok([]) }
 }
 
 test "a malformed fingerprint stops the run, with no groups" with scenarios {

@@ -127,6 +127,36 @@ test "two patches share a fingerprint exactly when they're the same edit" (
   }
 }
 
+// Each unbroken run of removed and added lines, with its file's names.
+fn runs_of(files: [File]) -> List<(Name, Name, List<List<u8>>)> {
+  var runs = List<(Name, Name, List<List<u8>>)>()
+  for file in files {
+    for hunk in file.hunks {
+      for run in hunk.lines.split_where(line => line.mark == :context) {
+        if not run.is_empty() { runs.push((file.old_name, file.name, run.map(collapsed))) }
+      }
+    }
+  }
+
+  runs
+}
+
+test "two changes are equal exactly when they're the same lines in the same file" (
+  files: Few<File>,
+  changes: Few<(Change, u8)>,
+) {
+  var others: List<File> = files
+  for (change, at) in changes { others = changed(others, change, at) }
+
+  runs = runs_of(files) + runs_of(others)
+  found = fingerprints.changes_of(patch_text(files)) + fingerprints.changes_of(patch_text(others))
+  expect found.size == runs.size
+  for at, run in runs {
+    expect found.map(other => other == found[at]) == runs.map(other => other == run)
+    expect found[at].is_blank == run.2.all(line => ["", " ", "\r", " \r"].any(b => line[1..] == b))
+  }
+}
+
 // Returns the failures of the command's own checks.
 fn failures(contents: [u8]) -> List<checks.Failure> {
   var found = Checks()
