@@ -2,6 +2,7 @@
 // Python module that it's used to check.
 
 const header_name = "content-type:"
+const blanks = ascii_set(" \t")
 
 fn first_line_of_diffs(contents: [u8]) -> [u8]? {
   var previous = contents[..0]
@@ -23,20 +24,24 @@ pub fn has_crlf(contents: [u8]) -> Bool { contents.contains("\r\n") and not keep
 
 fn without_cr(line: [u8]) -> [u8] { line.strip_suffix("\r") else line }
 
-// Unfolds the header's Content-Type. If there are several, a semicolon comes between them.
-fn content_type(header: [u8]) -> List<u8> {
-  var value = List<u8>(), is_inside = false
-  for saved in header.split('\n') {
+// Unfolds each header above the first empty line that has this name, which ends with its colon.
+pub fn header_values(contents: [u8], name: Str) -> List<List<u8>> {
+  var values = List<List<u8>>(), is_inside = false
+  for saved in contents.split('\n') {
     line = without_cr(saved)
-    if line.first() is some(' ' | '\t') {
-      if is_inside { value.extend(line) }
+    if line.is_empty() { break }
+    if line[0] is ' ' | '\t' {
+      indent = line.skip(0, blanks)
+      if is_inside {
+        values[values.size - 1].extend(concat([" ".repeat(indent), line[indent..]]))
+      }
     } else {
-      is_inside = line.starts_with_no_case_ascii(header_name)
-      if is_inside { value.extend(concat([";", line[header_name.size..]])) }
+      is_inside = line.starts_with_no_case_ascii(name)
+      if is_inside { values.push(line[name.size..]) }
     }
   }
 
-  value
+  values
 }
 
 type Place = outside | in_comment | in_quotes | after_backslash
@@ -117,7 +122,7 @@ fn body_start(contents: [u8]) -> Int? {
 pub fn plain_twin(contents: [u8]) -> Twin? {
   start = try body_start(contents)
   (header, body) = (contents[..start], contents[start..])
-  fields = fields_of(content_type(header).lower_ascii())
+  fields = fields_of(header_values(header, header_name).join(";").lower_ascii())
   if not fields.any(field => field == "format=flowed") { return none }
   if fields.any(field => field.starts_with("multipart/")) { return none }
 
