@@ -4,12 +4,14 @@
 const header_name = "content-type:"
 const blanks = ascii_set(" \t")
 
-fn first_line_of_diffs(contents: [u8]) -> [u8]? {
-  var previous = contents[..0]
+// Where the first line of the first diff begins.
+pub fn diffs_start(contents: [u8]) -> Int? {
+  var previous = contents[..0], at = 0
   for line in contents.split('\n') {
-    if line.starts_with("diff --git ") { return line }
-    if line.starts_with("+++ ") and previous.starts_with("--- ") { return previous }
+    if line.starts_with("diff --git ") { return at }
+    if line.starts_with("+++ ") and previous.starts_with("--- ") { return at - previous.size - 1 }
     previous = line
+    at += line.size + 1
   }
 
   none
@@ -17,12 +19,12 @@ fn first_line_of_diffs(contents: [u8]) -> [u8]? {
 
 // Mail adds a CR to a diff's first line too. If that has none, any CR is the patched file's.
 fn keeps_crs(contents: [u8]) -> Bool {
-  first_line_of_diffs(contents) is some(line) and not line.ends_with("\r")
+  diffs_start(contents) is some(at) and not contents[at..].cut('\n').0.ends_with("\r")
 }
 
 pub fn has_crlf(contents: [u8]) -> Bool { contents.contains("\r\n") and not keeps_crs(contents) }
 
-fn without_cr(line: [u8]) -> [u8] { line.strip_suffix("\r") else line }
+pub fn without_cr(line: [u8]) -> [u8] { line.strip_suffix("\r") else line }
 
 // Unfolds each header above the first empty line that has this name, which ends with its colon.
 pub fn header_values(contents: [u8], name: Str) -> List<List<u8>> {

@@ -1,0 +1,91 @@
+const id = "14ccb9fdae48d25557e2fa00c7c7342c8c35dd9a"
+const other_id = "0246e17caa043c8f12fb1356ea2f6289bee8c9e9"
+const from_line = "From {id} Mon Sep 17 00:00:00 2001\n"
+const header = "{from_line}Subject: [PATCH 1/10] Undo it\n"
+const revert = "This reverts commit {other_id}."
+const diff = "diff --git a/f b/f\n--- a/f\n+++ b/f\n@@ -1 +1 @@\n-old\n+new\n"
+
+fn exported(message: Str) -> Text {
+  "{header}\n{message}\n---\n f | 2 +-\n\n{diff}-- \n2.40.0\n\n"
+}
+
+// Mail's CR LF makes no difference.
+fn ids(contents: Str) -> Ids {
+  found = ids_in(contents)
+  expect ids_in(contents.replace("\n", "\r\n")) == found
+  found
+}
+
+const reverts_other = Ids { own: copy id.bytes, reverted: [copy other_id.bytes] }
+const reverts_nothing = Ids { own: copy id.bytes }
+
+test "a line of the message can say which commit is reverted" {
+  message = each(
+    revert,
+    "It broke.\nFrom a glance, it was this.\n{revert}\n\nSigned-off-by: A",
+    "This reverts commit {other_id}",
+    "This reverts commit {other_id}, reversing\nchanges made to {id}.",
+    "A heading\n---\n{revert}",
+    "It was sent as\n\nFrom 1234567 Mon Sep 17 00:00:00 2001\n\n{revert}",
+  )
+
+  expect ids(exported(message)) == reverts_other
+}
+
+test "so can its first line, which git makes the subject" {
+  folded = revert.replace("commit ", "commit\n ")
+  expect ids(exported("").replace("Undo it", folded)) == reverts_other
+}
+
+test "a commit can revert several, and each ID is taken whole" {
+  expect ids(exported("{revert}\nThis reverts commit 0246e17.\nThis reverts commit {id}0")).reverted
+    == [other_id.bytes, "0246e17".bytes, "{id}0".bytes]
+}
+
+test "those words count only at the start of a line of the message" {
+  contents = each(
+    exported(" {revert}"),
+    exported("> {revert}"),
+    exported("It broke. {revert}"),
+    exported(revert.replace("This", "this")),
+    exported("This reverts commit ."),
+    exported("").replace("---\n f", "---\n{revert}\n f"),
+    exported("").replace("+new", "+{revert}"),
+    exported("").replace("2.40.0", revert),
+    "{header}\n{diff}-- \n{revert}\n---\n",
+  )
+
+  expect ids(contents) == reverts_nothing
+}
+
+test "a flowed message is read as it was written" {
+  flowed = "{header}Content-Type: text/plain; format=flowed\n\n"
+  expect ids("{flowed}{revert.replace("commit ", "commit \n")}\n{diff}") == reverts_other
+  expect ids("{flowed}It broke. \n{revert}\n{diff}") == reverts_nothing
+}
+
+test "a patch with no ID can still revert one" {
+  start = each("", "From: A\n\n", "From a@example.org Mon Mar  2 10:00:00 2026\n\n")
+  expect ids("{start}{revert}\n{diff}") == Ids { reverted: [copy other_id.bytes] }
+}
+
+test "so can a commit that's empty, cut short or saved below another" {
+  contents = each(
+    "{header}\n{revert}\n",
+    exported(revert).cut_text("+new").0,
+    exported("") + exported(revert).replace(id, "1234567"),
+  )
+
+  expect ids(contents) == reverts_other
+}
+
+test "a cover letter or a note isn't a commit" {
+  letter = "From 1234567 Mon Sep 17 00:00:00 2001\nSubject: [PATCH v2 00/10] All\n\n{revert}\n\n"
+  expect ids(each(letter, "{revert}\n", "")) == Ids {}
+  expect ids(letter + exported("")) == reverts_nothing
+}
+
+test "no bytes are too odd to read" (start: List<u8>, end: List<u8>, size: u8) {
+  whole = exported(revert)
+  _ = ids_in(concat([start, whole.first_bytes(size), end]))
+}
