@@ -1,0 +1,92 @@
+// Tries the verdicts against a slow model, which compares each patch with every commit.
+
+// There are few changes, fingerprints and IDs, so that they often match. Change 0 is blank.
+type Small = u8 where it <= 3
+type Several<T> = List<T> where it.size <= 4
+
+data Drawn { id: Small?, fingerprint: Small, changes: Several<Small> }
+
+fn summary(fingerprint: u8, changes: [Small]) -> Summary {
+  Summary {
+    name: "p",
+    subject: "",
+    fingerprint: "{fingerprint}",
+    changes: tally(changes.map(number => Change { digest: [number], is_blank: number == 0 })),
+  }
+}
+
+fn history_of(commits: [Drawn], reverted: [Small], has_refused: Bool = false) -> History {
+  History(
+    commits.map(drawn => Commit {
+      id: drawn.id.map(id => List.filled(1, u8(id))),
+      patch: summary(drawn.fingerprint, drawn.changes),
+    }),
+    Set.of(reverted.map(id => List.filled(1, u8(id)))),
+    has_refused,
+  )
+}
+
+// Crosses off one of the commit's changes for each of the patch's that's found.
+fn found_in(commit: Drawn, patch: Drawn) -> List<Small> {
+  var left: List<Small> = commit.changes, found = List<Small>()
+  for change in patch.changes {
+    if left.find(change) is some(at) { found.push(left.remove(at)) }
+  }
+
+  found
+}
+
+fn model_verdicts(commit: Drawn, patch: Drawn, reverted: [Small]) -> List<Verdict> {
+  found = found_in(commit, patch)
+  is_same = commit.fingerprint == patch.fingerprint
+  has_all = found.size > 0 and found.size == patch.changes.size
+  if reverted.any(id => commit.id == id) {
+    return if is_same or has_all { [:reverted] } else { [] }
+  }
+
+  var verdicts = List<Verdict>()
+  if is_same { verdicts.push(:applied) }
+  if has_all { verdicts.push(:likely) }
+  if found.any(change => change != 0) { verdicts.push(:partly) }
+  verdicts
+}
+
+test "a patch gets the first verdict that fits, with all the commits that fit it" (
+  patch: Drawn,
+  commits: Several<Drawn>,
+  reverted: Several<Small>,
+  has_refused: Bool,
+) {
+  fitted = commits.map(commit => model_verdicts(commit, patch, reverted))
+  in_order = [Verdict.applied, :likely, :reverted, :partly]
+  last_resort = if has_refused { Verdict.unknown } else { :new }
+  verdict = in_order.first_where(first => fitted.any(all => all.has(first))) else last_resort
+
+  history = history_of(commits, reverted, has_refused)
+  mailed = summary(patch.fingerprint, patch.changes)
+  finding = history.judge(mailed)
+  expect finding.verdict == verdict
+  expect finding.positions.map(at => Int(at))
+    == List.filled_by(commits.size, at => at).filter(at => fitted[at].has(verdict))
+  expect history.commits.map(commit => commit.patch.share_of(mailed))
+    == commits.map(commit => found_in(commit, patch).size)
+}
+
+test "a patch with no change is matched by its fingerprint alone" {
+  commits = [Drawn { id: 1, fingerprint: 1, changes: [] }]
+  expect history_of(commits, []).judge(summary(1, [])).verdict == :applied
+  expect history_of(commits, [1]).judge(summary(1, [])).verdict == :reverted
+  expect history_of(commits, each([1], [2])).judge(summary(2, [])).verdict == :new
+}
+
+test "blank lines count only if the commit has all the changes, or another of them" {
+  history = history_of([Drawn { id: none, fingerprint: 1, changes: [0, 1] }], [])
+  expect history.judge(summary(2, [0])).verdict == :likely
+  expect history.judge(summary(2, each([0, 0], [0, 2]))).verdict == :new
+  expect history.judge(summary(2, [0, 1, 2])).verdict == :partly
+}
+
+test "some of the changes in an undone commit count for nothing" {
+  history = history_of([Drawn { id: 1, fingerprint: 1, changes: [1] }], [1])
+  expect history.judge(summary(2, [1, 2])) == Finding { verdict: :new }
+}
