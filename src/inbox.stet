@@ -1,0 +1,44 @@
+// Reports the verdict on each patch in the inbox.
+import printf
+import ./verdicts { Finding, History, Summary, Verdict }
+
+fn label(patch: Summary) -> Text {
+  name = printf.replace_control_chars(patch.name)
+  if patch.subject.is_empty() { return name }
+  "{name}: {printf.replace_control_chars(patch.subject)}"
+}
+
+fn commit_line(verdict: Verdict, patch: Summary, commit: Summary) -> Text {
+  if verdict != :partly { return "  {label(commit)}\n" }
+  total = patch.changes.values().sum().with_noun("change")
+  "  {commit.share_of(patch).with_commas()} of {total} in {label(commit)}\n"
+}
+
+fn entry(patch: Summary, finding: Finding, history: History) -> Text {
+  var text = "{finding.verdict.name}: {label(patch)}\n"
+  for at in finding.positions {
+    text.add(commit_line(finding.verdict, patch, history.commits[at].patch))
+  }
+
+  text
+}
+
+fn totals(given: [Verdict]) -> Text {
+  counts = Verdict.all.map(verdict => {
+    "{given.count(other => other == verdict).with_commas()} {verdict.name}"
+  })
+
+  "{given.size.with_noun("patch", "patches")}: {counts.join(", ")}\n"
+}
+
+// Lists each patch's verdict above the commits that fit it, and then counts the verdicts.
+pub fn report(patches: [Summary], history: History) -> Text {
+  var text = "", given = List<Verdict>()
+  for patch in patches {
+    finding = history.judge(patch)
+    text.add(entry(patch, finding, history))
+    given.push(finding.verdict)
+  }
+
+  text + totals(given)
+}
