@@ -164,7 +164,17 @@ pub fn Checks.check_skipped(edit self, name: Str, contents: [u8]) {
   }
 }
 
-pub fn Checks.report(self) -> Text {
+pub fn Checks.plus(self, other: Checks) -> Checks {
+  claim result.failures == @failures + other.failures
+
+  var sum = Checks { tried: @tried, passed: @passed, failures: @failures + other.failures }
+  for rewrite, count in other.tried { sum.tried.get_or_insert(rewrite, 0) += count }
+  for rewrite, count in other.passed { sum.passed.get_or_insert(rewrite, 0) += count }
+  sum
+}
+
+// `results` is what's printed above the report.
+pub fn Checks.report(self, results: Str = "groups") -> Text {
   var text = "Checks of the module:\n"
   for rewrite in Rewrite.all {
     passed = @passed.get(rewrite) else 0
@@ -173,7 +183,7 @@ pub fn Checks.report(self) -> Text {
   }
 
   if not @failures.is_empty() {
-    text.add("The module failed, so don't rely on these groups.\n")
+    text.add("The module failed, so don't rely on these {results}.\n")
   }
 
   text

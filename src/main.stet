@@ -1,20 +1,26 @@
-// patchprint FOLDER
+// patchprint FOLDER [--history HISTORY]
 //
-// Has the Python module fingerprint a folder of patches, checks the module on rewrites of them, and
-// prints which of them are the same edit.
+// Has the Python module fingerprint a folder of patches, and checks the module on rewrites of them.
+// It then prints which of them have been applied or, with no history, which are the same edit.
 import cli
 import grants
 import io
 import system
 import ./checks
+import ./findings
 import ./fingerprints { ModuleError }
 import ./groups
+import ./summaries
 import ./survey { Survey, WrongFiles }
 
-// Groups the exported patches in a folder by their fingerprints, and checks the fingerprints.
-data Options { folder: cli.File }
+// Says which of the patches in a folder have been applied or, with no history, groups them by their
+// fingerprints. It checks the fingerprints too.
+data Options {
+  folder: cli.File,
+  history: cli.File?,  // A folder of exported commits, to look for each patch in.
+}
 
-Options is cli.Cli { folder as "FOLDER" }
+Options is cli.Cli { folder as "FOLDER", history as "--history HISTORY" }
 
 table Outcome | exit_code: u8 {
   success     | 0
@@ -35,21 +41,57 @@ fn stop(outcome: Outcome, message: Str) -> Outcome {
   outcome
 }
 
-// A warning gave this file's name, and then the reason.
-spec fn was_told(name: Text, reason: [u8]) -> Bool {
-  any warn(message) returned _ { message.bytes == name.bytes + ": ".bytes + reason }
+// A warning gave this file's name, after the prefix, and then the reason.
+spec fn was_told(prefix: Str, name: Text, reason: [u8]) -> Bool {
+  any warn(message) returned _ {
+    message.bytes == prefix.bytes + name.bytes + ": ".bytes + reason
+  }
 }
 
-fn warn_of_problems(found: Survey) {
-  claim every name in found.skipped { was_told(name, "skipped, since it has no diff".bytes) }
-  claim every refusal in found.refused { was_told(refusal.name, refusal.reason.bytes) }
-  claim every failure in found.checks.failures {
-    was_told(failure.name, "check failed: ".bytes + failure.reason.bytes)
+fn warn_of_problems(found: Survey, prefix: Str) {
+  claim every name in found.skipped {
+    was_told(prefix, name, "skipped, since it has no diff".bytes)
   }
 
-  for name in found.skipped { warn("{name}: skipped, since it has no diff") }
-  for refusal in found.refused { warn("{refusal.name}: {refusal.reason}") }
-  for failure in found.checks.failures { warn("{failure.name}: check failed: {failure.reason}") }
+  claim every refusal in found.refused { was_told(prefix, refusal.name, refusal.reason.bytes) }
+  claim every failure in found.checks.failures {
+    was_told(prefix, failure.name, "check failed: ".bytes + failure.reason.bytes)
+  }
+
+  for name in found.skipped { warn("{prefix}{name}: skipped, since it has no diff") }
+  for refusal in found.refused { warn("{prefix}{refusal.name}: {refusal.reason}") }
+  for failure in found.checks.failures {
+    warn("{prefix}{failure.name}: check failed: {failure.reason}")
+  }
+}
+
+// What comes before a file's name in a warning, when there are two folders.
+fn prefix_for(folder: Str) -> Text { "{folder.trim_end_chars("/")}/" }
+
+data Stop { outcome: Outcome, message: Text }
+
+// Does some work on a folder, and fails with what to tell the user if that can't be finished.
+fn reading<T>(
+  folder: Str,
+  prefix: Str,
+  work: fn() -> T fails io.Error | ModuleError | WrongFiles,
+) -> T {
+  work() catch e {
+    fail match e {
+      io.Error(error) => {
+        // The error's path is inside the folder.
+        path: Text = if error.path == "." { folder } else { "{prefix}{error.path}" }
+        Stop { outcome: :bad_input, message: "{path}: {error.reason}" }
+      }
+      ModuleError(error) => Stop { outcome: :bad_module, message: error.message() }
+      WrongFiles(_) => {
+        Stop {
+          outcome: :bad_module,
+          message: "the module's list of files doesn't match the folder",
+        }
+      }
+    }
+  }
 }
 
 fn outcome_of(found: Survey) -> Outcome {
@@ -88,7 +130,7 @@ fn run(options: Options) -> Outcome {
   // No groups are printed until the user has been told what they leave out.
   claim before io.write_stdout(_) {
     every survey.of_folder(_) returned found {
-      any warn_of_problems(told) returned _ { identical(told, found) }
+      any warn_of_problems(told, _) returned _ { identical(told, found) }
     }
   }
 
@@ -96,19 +138,11 @@ fn run(options: Options) -> Outcome {
   claim if checks.fault returned some(_) { result != :success }
 
   folder = grants.readable(options.folder.path())
-  found = survey.of_folder(folder) catch e {
-    return match e {
-      io.Error(error) => {
-        // The error's path is inside the folder.
-        path = if error.path == "." { options.folder.text() } else { error.path[..] }
-        stop(:bad_input, "{path}: {error.reason}")
-      }
-      ModuleError(error) => stop(:bad_module, error.message())
-      WrongFiles(_) => stop(:bad_module, "the module's list of files doesn't match the folder")
-    }
+  found = reading(options.folder.text(), "", () => survey.of_folder(folder)) catch e {
+    return stop(e.outcome, e.message)
   }
 
-  warn_of_problems(found)
+  warn_of_problems(found, "")
   io.write_stdout("{groups.report(found.patches)}\n{found.checks.report()}") catch e {
     return stop(:lost_output, "the output is incomplete: {e}")
   }
@@ -116,13 +150,46 @@ fn run(options: Options) -> Outcome {
   outcome_of(found)
 }
 
+fn compare(
+  inbox_folder: grants.Readable,
+  inbox_path: Str,
+  history_folder: grants.Readable,
+  history_path: Str,
+) -> Outcome {
+  (mailed, patches) = reading(inbox_path, prefix_for(inbox_path), () => {
+    found = survey.of_folder(inbox_folder)
+    (found, summaries.of_inbox(inbox_folder, found))
+  }) catch e {
+    return stop(e.outcome, e.message)
+  }
+
+  (exported, history) = reading(history_path, prefix_for(history_path), () => {
+    found = survey.of_folder(history_folder)
+    (found, summaries.of_history(history_folder, found))
+  }) catch e {
+    return stop(e.outcome, e.message)
+  }
+
+  warn_of_problems(mailed, prefix_for(inbox_path))
+  warn_of_problems(exported, prefix_for(history_path))
+  both = mailed.plus(exported)
+  io.write_stdout("{findings.report(patches, history)}\n{both.checks.report("verdicts")}") catch e {
+    return stop(:lost_output, "the output is incomplete: {e}")
+  }
+
+  outcome_of(both)
+}
+
 fn main() -> u8 {
   options = cli.read<Options>("patchprint") catch e { return cli.report(e) }
 
   // The module's sandbox can't be given such a folder.
-  if options.folder.text().has('\n') {
+  if options.folder.text().has('\n') or (options.history is some(path) and path.text().has('\n')) {
     return cli.report(cli.invalid("patchprint", "the folder's path can't hold a line break"))
   }
 
-  run(options).exit_code
+  history = options.history else return run(options).exit_code
+  inbox_folder = grants.readable(options.folder.path())
+  history_folder = grants.readable(history.path())
+  compare(inbox_folder, options.folder.text(), history_folder, history.text()).exit_code
 }

@@ -82,6 +82,16 @@ fn Survey.add(edit self, folder: grants.Readable, file: io.Entry, answer: Answer
   }
 }
 
+// The files and the checks of two folders together.
+pub fn Survey.plus(self, other: Survey) -> Survey {
+  Survey {
+    patches: @patches + other.patches,
+    skipped: @skipped + other.skipped,
+    refused: @refused + other.refused,
+    checks: @checks.plus(other.checks),
+  }
+}
+
 fn answers_by_name(entries: [Entry]) -> Map<Text, Answer> {
   claim if succeeds {
     every name, answer in result { answer_for(entries, name) == answer }

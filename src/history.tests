@@ -1,0 +1,281 @@
+// These tests run the real main with --history, on a simulated machine. The first seven are the
+// cases that came with the request for that option.
+import server/scenarios { CommandResult, run_command, start_command }
+import ./fingerprints { Entry, Fingerprinter }
+import ./main
+
+// The patched files have twenty lines, from "say one" to "say twenty".
+const numbers = "one two three four five six seven eight nine ten eleven twelve thirteen fourteen"
+  + " fifteen sixteen seventeen eighteen nineteen twenty"
+
+fn word(number: Int) -> Str {
+  numbers.words().get(number - 1) else panic("there's no such line")
+}
+
+fn context(first: Int, last: Int) -> Text {
+  var text = ""
+  for number in max(first, 1)..=min(last, 20) { text.add(" say {word(number)}\n") }
+  text
+}
+
+fn hunk(start: Int, body: Str) -> Text {
+  (old_count, new_count) = (
+    body.lines().count(line => not line.starts_with("+")),
+    body.lines().count(line => not line.starts_with("-")),
+  )
+
+  "@@ -{max(start, 1)},{old_count} +{max(start, 1)},{new_count} @@\n{body}"
+}
+
+// A hunk that puts these lines' numbers in capitals.
+fn shout(lines: [Int], margin: Int = 3) -> Text {
+  var body = context(lines[0] - margin, lines[lines.size - 1] + margin)
+  for at in lines {
+    body = body.replace(" say {word(at)}\n", "-say {word(at)}\n+say {word(at).upper_ascii()}\n")
+  }
+
+  hunk(lines[0] - margin, body)
+}
+
+fn unshout(line: Int) -> Text {
+  (low, high) = (word(line), word(line).upper_ascii())
+  shout([line]).replace("-say {low}\n+say {high}\n", "-say {high}\n+say {low}\n")
+}
+
+fn insert(text: Str, after: Int) -> Text {
+  hunk(after - 2, "{context(after - 2, after)}+{text}\n{context(after + 1, after + 3)}")
+}
+
+fn diff(name: Str, hunks: Str, header: Str = "") -> Text {
+  "diff --git a/{name} b/{name}\n{header}--- a/{name}\n+++ b/{name}\n{hunks}"
+}
+
+fn id(number: Int) -> Text { number.hex(40) }
+
+// Its ID is `number`, and it reverts the commit whose ID is `reverts`.
+fn mail(subject: Str, diffs: Str, number: Int = 0, reverts: Int? = none) -> Text {
+  message = if reverts is some(other) { "This reverts commit {id(other)}.\n" } else { "" }
+  "From {id(number)} Mon Sep 17 00:00:00 2001\nFrom: A <a@example.org>\n"
+    + "Subject: [PATCH] {subject}\n\n{message}---\n f | 2 +-\n\n{diffs}-- \n2.40.0\n\n"
+}
+
+type Files = List<(Text, Text)>
+
+// The module can't see the simulated disk, so its answers for the folders are asked file by file.
+// A folder with no files isn't made.
+fn with_folders(inbox: Files, history: Files, scene: fn()) {
+  var paths = List<Text>()
+  for (folder, files) in [("inbox", inbox), ("history", history)] {
+    if files.is_empty() { continue }
+    Fingerprinter.fingerprint_folder.answer_next(:ok(files.map(((name, contents)) => {
+      Entry { name: name.bytes, answer: fingerprints.of_patch(contents) }
+    })))
+
+    paths.append(files.map(file => "{folder}/{file.0}"))
+  }
+
+  all = inbox + history
+  var disk = List<(Str, [u8])>()
+  for at, file in all { disk.push((paths[at], file.1.bytes)) }
+  scenarios.run(main.main, autostart: false, files: disk, scene)
+}
+
+const arguments = "inbox --history history"
+
+fn checks_passed(counts: [Int; 5]) -> Text {
+  """
+
+    Checks of the module:
+      shifted line numbers: {counts[0]} of {counts[0]} passed
+      collapsed whitespace: {counts[1]} of {counts[1]} passed
+      widened whitespace: {counts[2]} of {counts[2]} passed
+      reordered hunks: {counts[3]} of {counts[3]} passed
+      a changed character: {counts[4]} of {counts[4]} passed
+
+    """
+}
+
+fn expect_run(
+  inbox: Files,
+  history: Files,
+  verdicts: Str,
+  counts: [Int; 5],
+  stderr: Str = "",
+  exit_code: u8 = 0,
+) {
+  with_folders(inbox, history, () => {
+    stdout = "{verdicts}\n{checks_passed(counts)}"
+    expect run_command(arguments) == CommandResult { exit_code, stdout, stderr }
+  })
+}
+
+test "a patch is applied if a commit has its fingerprint, and is otherwise new" with scenarios {
+  ten = shout([10])
+  inbox: Files = [
+    ("0001.patch", mail("Shout ten", diff("f", ten))),
+    ("0002.patch", mail("Shout ten, with a slip", diff("f", ten.replace("TEN", "TEM")))),
+    ("0003.patch", mail("Shout ten in g", diff("g", ten))),
+    ("0004.patch", mail("Shout ten again", diff("f", ten.replace(" TEN", " \t TEN")))),
+  ]
+
+  history: Files = [
+    ("0001.patch", mail("Add a title", diff("f", insert("title", 0)))),
+    ("0002.patch", mail("Make ten louder", diff("f", ten.replace("-7,7 +7,7", "-8,7 +8,7")))),
+  ]
+
+  verdicts = """
+    applied: 0001.patch: [PATCH] Shout ten
+      0002.patch: [PATCH] Make ten louder
+    new: 0002.patch: [PATCH] Shout ten, with a slip
+    new: 0003.patch: [PATCH] Shout ten in g
+    applied: 0004.patch: [PATCH] Shout ten again
+      0002.patch: [PATCH] Make ten louder
+    4 patches: 2 applied, 0 likely, 0 reverted, 0 partly, 2 new, 0 unknown
+    """
+  expect_run(inbox, history, verdicts, [6, 1, 5, 0, 33])
+}
+
+test "it's likely with other context, with none, or among other changes" with scenarios {
+  inbox: Files = [
+    ("context.eml", mail("Shout three", diff("f", shout([3])))),
+    ("no-context.eml", mail("Shout four and six", diff("g", shout([4], 0) + shout([6], 0)))),
+    ("squashed.eml", mail("Shout eighteen", diff("f", shout([18])))),
+  ]
+
+  history: Files = [
+    ("0001.patch", mail("Shout five", diff("f", shout([5])))),
+    ("0002.patch", mail("Make three louder", diff("f", shout([3]).replace("five", "FIVE")))),
+    ("0003.patch", mail("Make four and six louder", diff("g", shout([4, 6])))),
+    ("0004.patch", mail("Shout near the end", diff("f", shout([18])) + diff("g", shout([19])))),
+  ]
+
+  verdicts = """
+    likely: context.eml: [PATCH] Shout three
+      0002.patch: [PATCH] Make three louder
+    likely: no-context.eml: [PATCH] Shout four and six
+      0003.patch: [PATCH] Make four and six louder
+    likely: squashed.eml: [PATCH] Shout eighteen
+      0004.patch: [PATCH] Shout near the end
+    3 patches: 0 applied, 3 likely, 0 reverted, 0 partly, 0 new, 0 unknown
+    """
+  expect_run(inbox, history, verdicts, [7, 0, 7, 1, 42])
+}
+
+test "it's reverted until it's brought back, but not by a mail in the inbox" with scenarios {
+  inbox: Files = [
+    ("a.eml", mail("Shout two", diff("f", shout([2])))),
+    ("b.eml", mail("Shout twelve", diff("f", shout([12])))),
+    ("c.eml", mail("Shout two in g", diff("g", shout([2])))),
+    ("d.eml", mail("Undo two in g", diff("g", unshout(2)), reverts: 3)),
+  ]
+
+  history: Files = [
+    ("0001.patch", mail("Make two louder", diff("f", shout([2])), 1)),
+    ("0002.patch", mail("Make twelve louder", diff("f", shout([12])), 2)),
+    ("0003.patch", mail("Make two louder in g", diff("g", shout([2])), 3)),
+    ("0004.patch", mail("Undo two", diff("f", unshout(2)), 4, reverts: 1)),
+    ("0005.patch", mail("Undo twelve", diff("f", unshout(12)), 5, reverts: 2)),
+    ("0006.patch", mail("Bring twelve back", diff("f", shout([12])), 6, reverts: 5)),
+  ]
+
+  verdicts = """
+    reverted: a.eml: [PATCH] Shout two
+      0001.patch: [PATCH] Make two louder
+    applied: b.eml: [PATCH] Shout twelve
+      0006.patch: [PATCH] Bring twelve back
+    applied: c.eml: [PATCH] Shout two in g
+      0003.patch: [PATCH] Make two louder in g
+    new: d.eml: [PATCH] Undo two in g
+    4 patches: 2 applied, 0 likely, 1 reverted, 0 partly, 1 new, 0 unknown
+    """
+  expect_run(inbox, history, verdicts, [10, 0, 10, 0, 60])
+}
+
+test "it's partly applied if a commit has some of its changes, but not blank ones" with scenarios {
+  mode = "old mode 100644\nnew mode 100755\n"
+  pauses = hunk(6, "{context(6, 8)}+pause\n{context(9, 14)}+pause\n{context(15, 17)}")
+  inbox: Files = [
+    ("blank.eml", mail("Space out and shout", diff("g", insert("", 2) + shout([11])))),
+    ("mode.eml", mail("Shout twenty and make g a script", diff("g", shout([20]), mode))),
+    ("split.eml", mail("Shout three numbers", diff("f", shout([2, 4]) + shout([19])))),
+    ("twice.eml", mail("Pause twice", diff("f", pauses))),
+  ]
+
+  history: Files = [
+    ("0001.patch", mail("Make nineteen louder", diff("f", shout([19])))),
+    ("0002.patch", mail("Make two and four louder", diff("f", shout([2, 4])))),
+    ("0003.patch", mail("Pause once", diff("f", insert("pause", 8)))),
+    ("0004.patch", mail("Make twenty louder", diff("g", shout([20])))),
+    ("0005.patch", mail("Space out", diff("g", insert("", 6)))),
+  ]
+
+  verdicts = """
+    new: blank.eml: [PATCH] Space out and shout
+    partly: mode.eml: [PATCH] Shout twenty and make g a script
+      1 of 2 changes in 0004.patch: [PATCH] Make twenty louder
+    partly: split.eml: [PATCH] Shout three numbers
+      1 of 3 changes in 0001.patch: [PATCH] Make nineteen louder
+      2 of 3 changes in 0002.patch: [PATCH] Make two and four louder
+    partly: twice.eml: [PATCH] Pause twice
+      1 of 2 changes in 0003.patch: [PATCH] Pause once
+    4 patches: 0 applied, 0 likely, 0 reverted, 3 partly, 1 new, 0 unknown
+    """
+  expect_run(inbox, history, verdicts, [9, 0, 6, 2, 42])
+}
+
+const shout_two = mail("Shout two", diff("f", shout([2])))
+const louder_two = mail("Make two louder", diff("f", shout([2])), 1)
+
+test "it's unknown, and not new, if a file in the history was refused" with scenarios {
+  twelve = mail("Shout twelve", diff("f", shout([12])))
+  inbox: Files = [("0001.patch", shout_two), ("0002.patch", twelve)]
+  history: Files = [("0001.patch", louder_two), ("0002.patch", twelve.cut_text(" say fourteen").0)]
+  verdicts = """
+    applied: 0001.patch: [PATCH] Shout two
+      0001.patch: [PATCH] Make two louder
+    unknown: 0002.patch: [PATCH] Shout twelve
+    2 patches: 1 applied, 0 likely, 0 reverted, 0 partly, 0 new, 1 unknown
+    """
+  stderr = "patchprint: history/0002.patch: line 18: the patch is cut short\n"
+  expect_run(inbox, history, verdicts, [3, 0, 3, 0, 18], stderr, exit_code: 2)
+}
+
+fn with_subject(header: Str) -> Text { shout_two.replace("Subject: [PATCH] Shout two", header) }
+
+test "subjects are unfolded, decoded and made safe" with scenarios {
+  encoded = "Subject: =?utf-8?B?WndlaSBncsO2w59lcg==?=\n =?UTF-8?q?=2C_bitte=0Anew:_x?="
+  flowed = with_subject("Subject: [PATCH] Flowed\nContent-Type: text/plain; format=flowed")
+  inbox: Files = [
+    (
+      "0-cover.eml",
+      "From: A <a@example.org>\nSubject: [PATCH 0/1] Shouting\n\nOne patch follows.\n",
+    ),
+    ("1-folded.eml", with_subject("subject: [PATCH v2] Shout two, so that\n it can be heard")),
+    ("2-encoded.eml", with_subject(encoded)),
+    ("3-bare.diff", diff("f", shout([2]))),
+    ("4-flowed.eml", flowed.replace("\n ", "\n  ").replace("\n", "\r\n")),
+  ]
+
+  cafe = with_subject("Subject: [PATCH] =?UTF-8?q?Say=20two=20louder=20in=20the=20caf=C3=A9?=")
+  verdicts = """
+    applied: 1-folded.eml: [PATCH v2] Shout two, so that it can be heard
+      0001.patch: [PATCH] Say two louder in the café
+    applied: 2-encoded.eml: Zwei größer, bitte\u{fffd}new: x
+      0001.patch: [PATCH] Say two louder in the café
+    applied: 3-bare.diff
+      0001.patch: [PATCH] Say two louder in the café
+    applied: 4-flowed.eml: [PATCH] Flowed
+      0001.patch: [PATCH] Say two louder in the café
+    4 patches: 4 applied, 0 likely, 0 reverted, 0 partly, 0 new, 0 unknown
+    """
+  stderr = "patchprint: inbox/0-cover.eml: skipped, since it has no diff\n"
+  expect_run(inbox, [("0001.patch", cafe)], verdicts, [5, 0, 5, 0, 30], stderr)
+}
+
+test "there are no verdicts if either folder is missing" with scenarios {
+  missing = each("history", "inbox")
+  with_folders(if missing == "inbox" { [] } else { [("a", shout_two)] }, [], () => {
+    expect run_command(arguments)
+      == CommandResult { exit_code: 2, stderr: "patchprint: {missing}: no such file or folder\n" }
+  })
+}

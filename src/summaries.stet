@@ -1,0 +1,55 @@
+// Reads what the verdicts need from the files of a folder that has been surveyed.
+import grants
+import ./fingerprints
+import ./groups { Member }
+import ./reverts { Id }
+import ./subjects
+import ./survey { Survey }
+import ./verdicts { Commit, History, Summary }
+
+fn summary(patch: Member, contents: [u8]) -> Summary {
+  Summary {
+    name: patch.name,
+    subject: subjects.of_mail(contents),
+    fingerprint: patch.fingerprint,
+    changes: verdicts.tally(fingerprints.changes_of(contents)),
+  }
+}
+
+pub fn of_inbox(folder: grants.Readable, found: Survey) -> List<Summary> {
+  found.patches.map(patch => summary(patch, folder.read(patch.name)))
+}
+
+// A commit that was skipped or refused may still say what it reverts.
+fn reverted_by_others(folder: grants.Readable, found: Survey) -> List<Id> {
+  // Reading a pipe could wait forever.
+  files = folder.list(".").filter(file => file.stat.kind == :file)
+  names = Set.of(files.map(file => file.name))
+
+  var ids = List<Id>()
+  for name in found.skipped {
+    if names.has(name) { ids.append(reverts.ids_in(folder.read(name)).reverted) }
+  }
+
+  for refusal in found.refused {
+    if not names.has(refusal.name) { continue }
+
+    // That it can't be read may be why it was refused, which the user is told.
+    contents = folder.read(refusal.name) catch _ { continue }
+    ids.append(reverts.ids_in(contents).reverted)
+  }
+
+  ids
+}
+
+pub fn of_history(folder: grants.Readable, found: Survey) -> History {
+  var commits = List<Commit>(), reverted = Set.of(reverted_by_others(folder, found))
+  for patch in found.patches {
+    contents = folder.read(patch.name)
+    ids = reverts.ids_in(contents)
+    reverted.extend(ids.reverted)
+    commits.push(Commit { id: ids.own, patch: summary(patch, contents) })
+  }
+
+  History(commits, reverted, not found.refused.is_empty())
+}
