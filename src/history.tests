@@ -1,5 +1,6 @@
 // These tests run the real main with --history, on a simulated machine. The first seven are the
 // cases that came with the request for that option.
+import glue
 import server/scenarios { CommandResult, run_command, start_command }
 import ./fingerprints { Entry, Fingerprinter }
 import ./main
@@ -277,5 +278,70 @@ test "there are no verdicts if either folder is missing" with scenarios {
   with_folders(if missing == "inbox" { [] } else { [("a", shout_two)] }, [], () => {
     expect run_command(arguments)
       == CommandResult { exit_code: 2, stderr: "patchprint: {missing}: no such file or folder\n" }
+  })
+}
+
+test "a revert counts though its own file is refused or skipped" with scenarios {
+  revert = mail("Undo two", diff("f", unshout(2)), 2, reverts: 1)
+  (end, reason, exit_code) = each(
+    ("+say two", "line 15: the patch is cut short", u8(2)),
+    ("---", "skipped, since it has no diff", u8(0)),
+  )
+
+  verdicts = """
+    reverted: a: [PATCH] Shout two
+      1: [PATCH] Make two louder
+    1 patch: 0 applied, 0 likely, 1 reverted, 0 partly, 0 new, 0 unknown
+    """
+  history: Files = [("1", louder_two), ("2", revert.cut_text(end).0)]
+  stderr = "patchprint: history/2: {reason}\n"
+  expect_run([("a", shout_two)], history, verdicts, [2, 0, 2, 0, 12], stderr, exit_code)
+}
+
+test "a refused mail gets a reason and no verdict, and the others aren't unknown" with scenarios {
+  inbox: Files = [("a", shout_two.cut_text("+say").0), ("b", mail("Six", diff("f", shout([6]))))]
+  verdicts = """
+    new: b: [PATCH] Six
+    1 patch: 0 applied, 0 likely, 0 reverted, 0 partly, 1 new, 0 unknown
+    """
+  stderr = "patchprint: inbox/a: line 14: the patch is cut short\n"
+  expect_run(inbox, [("1", louder_two)], verdicts, [2, 0, 2, 0, 12], stderr, exit_code: 2)
+}
+
+test "a failed check in either folder is named, and gives exit code 1" with scenarios {
+  (passes, name) = each((0, "inbox/a"), (8, "history/1"))
+  right = fingerprints.of_patch(shout_two)
+  wrong = fingerprints.Answer.fingerprint("0".repeat(40))
+  with_folders([("a", shout_two)], [("1", louder_two)], () => {
+    // Two of a patch's eight rewrites are the same edit.
+    for at in 0..=passes {
+      Fingerprinter.fingerprint_patch.answer_next(
+        :ok(if at % 8 < 2 and at < passes { right } else { wrong })
+      )
+    }
+
+    result = run_command("inbox/ --history=history//")
+    expect result.exit_code == 1
+    expect result.stderr
+      == "patchprint: {name}: check failed: the fingerprint changed with shifted line numbers\n"
+    expect result.stdout.starts_with("applied: a: ")
+    expect result.stdout.contains("shifted line numbers: 1 of 2 passed\n")
+    expect result.stdout.ends_with("The module failed, so don't rely on these verdicts.\n")
+  })
+}
+
+test "there are no verdicts if the module can't list a patch's changes" with scenarios {
+  Fingerprinter.list_changes.answer_next(:failed(glue.LibraryError { message: "oops" }))
+  with_folders([("a", shout_two)], [], () => {
+    expect run_command(arguments)
+      == CommandResult { exit_code: 1, stderr: "patchprint: the module failed: oops\n" }
+  })
+}
+
+test "verdicts that nobody reads are reported" with scenarios {
+  with_folders([("a", shout_two)], [("1", louder_two)], () => {
+    process = start_command(arguments)
+    process.close_output()
+    expect process.wait_for_exit(1m) == 3
   })
 }
