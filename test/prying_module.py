@@ -58,14 +58,14 @@ def _attempts(folder):
 
 
 def fingerprint_folder(folder):
-    """Prints a line on standard error for each attempt, and answers for no files."""
+    """Prints a line on standard error for each attempt, and refuses every file."""
     for name, attempt in _attempts(Path(os.fsdecode(folder)).absolute()).items():
         try:
             attempt()
             print("allowed:", name, file=sys.stderr, flush=True)
         except OSError as error:
             print("denied:", name, "(%s)" % error.strerror, file=sys.stderr, flush=True)
-    return []
+    return [(name, BadPatch("not read")) for name in os.listdir(folder)]
 
 
 if __name__ == "__main__":

@@ -63,3 +63,26 @@ two_lines=$(printf 'a\nb')
 mkdir "$two_lines"
 expect_exit 2 "$PROGRAM" "$two_lines"
 expect_text err "can't hold a line break"
+expect_exit 2 "$PROGRAM" patches --history "$two_lines"
+expect_text err "can't hold a line break"
+
+# The history's link, pipe and subfolder aren't read for reverts.
+mkdir inbox
+patch_adding 'a  b' > inbox/same
+patch_adding 'a d' > inbox/unseen
+expect_exit 2 "$PROGRAM" inbox --history patches
+expect_text out '2 patches: 1 applied, 0 likely, 0 reverted, 0 partly, 0 new, 1 unknown'
+expect_text err "patches/pipe: it isn't a regular file"
+expect_text err 'patches/older: skipped, since it has no diff'
+
+expect_exit 0 "$PROGRAM" --history "$latin1_name" inbox
+expect_text out '2 patches: 1 applied, 0 likely, 0 reverted, 0 partly, 1 new, 0 unknown'
+
+expect_exit 0 "$PROGRAM" inbox --history inbox
+expect_text out '2 patches: 2 applied, 0 likely, 0 reverted, 0 partly, 0 new, 0 unknown'
+
+expect_exit 0 "$PROGRAM" inbox --history patches/older
+expect_text out '2 patches: 0 applied, 0 likely, 0 reverted, 0 partly, 2 new, 0 unknown'
+
+expect_exit 2 "$PROGRAM" inbox --history outside
+expect_text err "outside: it isn't a folder"

@@ -1,6 +1,6 @@
 #!/bin/sh
 # Gives a copy of the built program, $PROGRAM, a module that pries. It has to be able to read the
-# folder of patches, and do nothing else.
+# folders of patches, and do nothing else.
 set -eu
 prying_module=$(dirname "$0")/prying_module.py
 
@@ -40,5 +40,17 @@ snapshot confined | diff before -
 sed -e '/: list the folder$/b' -e '/: read a patch$/b' -e 's/^allowed/denied/' unconfined > expected
 sed -n 's/ (.*)$//; s/^src\/fingerprints: //p' err | diff expected - || { cat err; exit 1; }
 
-# The stand-in answers for no files, which the command has to notice.
-[ "$code" = 1 ]
+# The stand-in refuses every file, so the run goes on to its end.
+[ "$code" = 2 ]
+
+# With a history, it tries the same in each of the two folders.
+make_files history
+snapshot history > history_before
+code=0
+(cd confined && HOME=$PWD/home "$program" patches --history ../history/patches) > out 2> err || code=$?
+snapshot confined | diff before -
+snapshot history | diff history_before -
+
+cat expected expected > twice
+sed -n 's/ (.*)$//; s/^src\/fingerprints: //p' err | diff twice - || { cat err; exit 1; }
+[ "$code" = 2 ]
