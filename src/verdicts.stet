@@ -22,20 +22,39 @@ pub fn tally(changes: [Change]) -> Map<Change, Times> {
   times
 }
 
+// The commit makes each of the patch's changes at least as often, and there is one.
+pub spec fn has_all(commit: Summary, patch: Summary) -> Bool {
+  patch.changes.size > 0 and every change, times in patch.changes {
+    commit.changes.get(change) is some(found) and found >= times
+  }
+}
+
+spec fn has_some(commit: Summary, patch: Summary) -> Bool {
+  any change, _ in patch.changes { commit.changes.has(change) and not change.is_blank }
+}
+
 fn Summary.times(self, change: Change) -> Int { @changes.get(change) else 0 }
 
 // A patch with no change is matched by its fingerprint alone.
 fn Summary.has_all_of(self, patch: Summary) -> Bool {
+  claim result == has_all(self, patch)
+
   not patch.changes.is_empty() and patch.changes.all((change, times) => @times(change) >= times)
 }
 
 fn Summary.has_some_of(self, patch: Summary) -> Bool {
+  claim result == has_some(self, patch)
+
   patch.changes.any((change, _) => not change.is_blank and @changes.has(change))
 }
 
 // How many of the patch's changes this has. One that's made twice has to be found twice.
 pub fn Summary.share_of(self, patch: Summary) -> Int {
   patch.changes.map((change, times) => min(@times(change), times)).sum()
+}
+
+spec fn is_listed<K: Key>(index: Map<K, List<Size>>, key: K, at: Int) -> Bool {
+  index.get(key) is some(positions) and any position in positions { position == at }
 }
 
 // The indexes give the positions of the commits that have each fingerprint and each change.
@@ -46,12 +65,19 @@ pub type History {
   by_fingerprint: Map<Text, List<Size>> = Map(),
   by_change: Map<Change, List<Size>> = Map(),
 }
+  claim every at, commit in @commits { is_listed(@by_fingerprint, commit.patch.fingerprint, at) }
+  claim every at, commit in @commits {
+    every change, _ in commit.patch.changes { is_listed(@by_change, change, at) }
+  }
 
 pub fn History.new(
   take commits: List<Commit>,
   take reverted: Set<Id>,
   has_refused: Bool,
 ) -> History {
+  claim identical(result.commits, commits) and identical(result.reverted, reverted)
+  claim result.has_refused == has_refused
+
   var by_fingerprint = Map<Text, List<Size>>(), by_change = Map<Change, List<Size>>()
   for at, commit in commits {
     by_fingerprint.get_or_insert(commit.patch.fingerprint, []).push(at)
@@ -61,11 +87,29 @@ pub fn History.new(
   History { commits, reverted, has_refused, by_fingerprint, by_change }
 }
 
+pub spec fn History.is_undone(self, commit: Commit) -> Bool {
+  any id in @reverted { commit.id == id }
+}
+
+// The commit belongs below the verdict, if that's the one that the patch gets.
+pub spec fn History.supports(self, verdict: Verdict, patch: Summary, commit: Commit) -> Bool {
+  if @is_undone(commit) {
+    verdict == :reverted
+      and (commit.patch.fingerprint == patch.fingerprint or has_all(commit.patch, patch))
+  } else {
+    (verdict == :applied and commit.patch.fingerprint == patch.fingerprint)
+      or (verdict == :likely and has_all(commit.patch, patch))
+      or (verdict == :partly and has_some(commit.patch, patch))
+  }
+}
+
 fn History.stands(self, commit: Commit) -> Bool {
   not (commit.id is some(id) and @reverted.has(id))
 }
 
 fn History.fits(self, verdict: Verdict, patch: Summary, commit: Commit) -> Bool {
+  claim result == @supports(verdict, patch, commit)
+
   is_same = commit.patch.fingerprint == patch.fingerprint
   match verdict {
     :applied => @stands(commit) and is_same
@@ -88,6 +132,10 @@ fn History.with_change(self, change: Change) -> [Size] {
 
 // A commit that has all of a patch's changes has the rarest of them.
 fn History.with_rarest_change(self, patch: Summary) -> [Size] {
+  claim every at, commit in @commits {
+    if has_all(commit.patch, patch) { result.has(at) }
+  }
+
   changes = patch.changes.keys()
   rarest = changes.min_by(change => @with_change(change).size) else return []
   @with_change(rarest)
@@ -95,6 +143,10 @@ fn History.with_rarest_change(self, patch: Summary) -> [Size] {
 
 // The commits that are worth a look, so that a patch needn't be compared with them all.
 fn History.candidates(self, verdict: Verdict, patch: Summary) -> List<Size> {
+  claim every at, commit in @commits {
+    if @supports(verdict, patch, commit) { result.has(at) }
+  }
+
   match verdict {
     :applied => @with_fingerprint(patch.fingerprint)
     :likely => @with_rarest_change(patch)
@@ -107,10 +159,34 @@ fn History.candidates(self, verdict: Verdict, patch: Summary) -> List<Size> {
   }
 }
 
+// These are the positions of just the commits that support the verdict, each once and in order.
+pub spec fn History.are_supporters(
+  self,
+  positions: [Size],
+  verdict: Verdict,
+  patch: Summary,
+) -> Bool {
+  (every at in 1..positions.size { positions[at - 1] < positions[at] })
+    and (every at in positions {
+      at < @commits.size and @supports(verdict, patch, @commits[at])
+    })
+    and (every at, commit in @commits {
+      if @supports(verdict, patch, commit) { positions.has(at) }
+    })
+}
+
 fn History.fitting(self, verdict: Verdict, patch: Summary) -> List<Size> {
+  claim @are_supporters(result, verdict, patch)
+
   var positions = @candidates(verdict, patch)
+  spec candidates = positions
   positions.sort()
   positions.dedup()
+  prove every at in candidates { positions.has(at) }
+  prove every at, commit in @commits {
+    if @supports(verdict, patch, commit) { positions.has(at) }
+  }
+
   positions.filter(at => @fits(verdict, patch, @commits[at]))
 }
 
@@ -118,6 +194,31 @@ fn History.fitting(self, verdict: Verdict, patch: Summary) -> List<Size> {
 pub data Finding { verdict: Verdict, positions: List<Size> = [] }
 
 pub fn History.judge(self, patch: Summary) -> Finding {
+  // It's the first verdict that a commit supports, with all the commits that do.
+  claim @are_supporters(result.positions, result.verdict, patch)
+  claim result.positions.is_empty() == (result.verdict is :new | :unknown)
+  claim every verdict: Verdict {
+    if Int(verdict) < Int(result.verdict) {
+      every commit in @commits { not @supports(verdict, patch, commit) }
+    }
+  }
+
+  claim if result.verdict == :unknown { @has_refused }
+
+  // No mail is closed for a patch that isn't there, or was taken out again.
+  claim if result.verdict == :applied {
+    any commit in @commits {
+      commit.patch.fingerprint == patch.fingerprint and not @is_undone(commit)
+    }
+  }
+
+  // No patch is applied a second time because it was overlooked.
+  claim if result.verdict == :new {
+    not @has_refused and every commit in @commits {
+      commit.patch.fingerprint != patch.fingerprint and not has_all(commit.patch, patch)
+    }
+  }
+
   for verdict in [Verdict.applied, :likely, :reverted, :partly] {
     positions = @fitting(verdict, patch)
     if not positions.is_empty() { return Finding { verdict, positions } }
