@@ -113,6 +113,8 @@ fn Checks.try_versions(edit self, name: Str, original: Str, rewrite: Rewrite, pa
     Checks.try_rewrite.calls.size == versions(patch, rewrite).count(version => version != patch)
   }
 
+  claim every Checks.add_failure(_, blamed, _) returned _ { blamed == name and @blames(name) }
+
   // A rewrite that changes nothing, as when there's only one hunk to reorder, would show nothing.
   for version in versions(patch, rewrite) {
     if version != patch { @try_rewrite(name, original, rewrite, version) }
@@ -143,6 +145,7 @@ pub fn Checks.check_patch(edit self, name: Str, contents: [u8], fingerprint: Str
 
   // A wrong answer is recorded under this file's name, and no earlier failure is lost.
   claim if fault returned some(_) { @blames(name) }
+  claim every Checks.add_failure(_, blamed, _) returned _ { blamed == name and @blames(name) }
   claim (old @failures).is_prefix_of(@failures)
 
   patch = patches.parse(contents) catch e {

@@ -156,6 +156,49 @@ fn compare(
   history_folder: grants.Readable,
   history_path: Str,
 ) -> Outcome {
+  claim never uses Stdout except [io.write_stdout]
+  claim io.write_stdout.calls.size <= 1
+
+  // The output begins with the verdicts on the inbox's patches, by the history's commits.
+  claim before io.write_stdout(output) {
+    any summaries.of_inbox(_, _) returned patches {
+      any summaries.of_history(_, _) returned history {
+        findings.report(patches, history).bytes.is_prefix_of(output)
+      }
+    }
+  }
+
+  // Each folder's summaries come from its own survey.
+  claim before summaries.of_inbox(_, given) {
+    survey.of_folder.calls.size == 1
+      and any survey.of_folder(_) returned found { identical(given, found) }
+  }
+
+  claim before summaries.of_history(_, given) {
+    survey.of_folder.calls.size == 2
+      and last survey.of_folder(_) returned found
+      and identical(given, found)
+  }
+
+  // No verdicts are printed until the user has been told what they leave out, in both folders.
+  claim before io.write_stdout(_) {
+    survey.of_folder.calls.size == 2 and every survey.of_folder(_) returned found {
+      any warn_of_problems(told, _) returned _ { identical(told, found) }
+    }
+  }
+
+  // The two surveys decide the exit code, and the verdicts don't.
+  claim (result == :lost_output) == (io.write_stdout failed _)
+  claim if result == :success { io.write_stdout returned _ }
+  claim if io.write_stdout returned _ {
+    has_failed = any survey.of_folder(_) returned found { not found.checks.failures.is_empty() }
+    has_refused = any survey.of_folder(_) returned found { not found.refused.is_empty() }
+    result.exit_code == if has_failed { 1 } else if has_refused { 2 } else { 0 }
+  }
+
+  // A wrong answer for a rewrite is never followed by success.
+  claim if checks.fault returned some(_) { result != :success }
+
   (mailed, patches) = reading(inbox_path, prefix_for(inbox_path), () => {
     found = survey.of_folder(inbox_folder)
     (found, summaries.of_inbox(inbox_folder, found))

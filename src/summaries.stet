@@ -7,7 +7,13 @@ import ./subjects
 import ./survey { Survey }
 import ./verdicts { Commit, History, Summary }
 
+spec fn is_of(found: Summary, patch: Member) -> Bool {
+  found.name == patch.name and found.fingerprint == patch.fingerprint
+}
+
 fn summary(patch: Member, contents: [u8]) -> Summary {
+  claim if succeeds { is_of(result, patch) }
+
   Summary {
     name: patch.name,
     subject: subjects.of_mail(contents),
@@ -17,11 +23,22 @@ fn summary(patch: Member, contents: [u8]) -> Summary {
 }
 
 pub fn of_inbox(folder: grants.Readable, found: Survey) -> List<Summary> {
+  claim if succeeds {
+    result.size == found.patches.size
+      and every at, patch in found.patches { is_of(result[at], patch) }
+  }
+
   found.patches.map(patch => summary(patch, folder.read(patch.name)))
 }
 
 // A commit that was skipped or refused may still say what it reverts.
 fn reverted_by_others(folder: grants.Readable, found: Survey) -> List<Id> {
+  claim if succeeds {
+    every reverts.ids_in(_) returned read_ids {
+      every id in read_ids.reverted { result.has(id) }
+    }
+  }
+
   // Reading a pipe could wait forever.
   files = folder.list(".").filter(file => file.stat.kind == :file)
   names = Set.of(files.map(file => file.name))
@@ -43,6 +60,20 @@ fn reverted_by_others(folder: grants.Readable, found: Survey) -> List<Id> {
 }
 
 pub fn of_history(folder: grants.Readable, found: Survey) -> History {
+  claim if succeeds {
+    result.commits.size == found.patches.size
+      and every at, patch in found.patches { is_of(result.commits[at].patch, patch) }
+  }
+
+  claim if succeeds { result.has_refused == not found.refused.is_empty() }
+
+  // No revert that was read is forgotten.
+  claim if succeeds {
+    every reverts.ids_in(_) returned ids {
+      every id in ids.reverted { result.reverted.has(id) }
+    }
+  }
+
   var commits = List<Commit>(), reverted = Set.of(reverted_by_others(folder, found))
   for patch in found.patches {
     contents = folder.read(patch.name)

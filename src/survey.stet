@@ -68,6 +68,13 @@ fn Survey.add(edit self, folder: grants.Readable, file: io.Entry, answer: Answer
     }
   }
 
+  // A failed check is recorded under this file's name, and no earlier failure is lost.
+  claim every Checks.add_failure(_, blamed, _) returned _ {
+    blamed == file.name and @checks.blames(file.name)
+  }
+
+  claim (old @checks.failures).is_prefix_of(@checks.failures)
+
   name = file.name
   match answer {
     :fingerprint(fingerprint) => {
@@ -84,6 +91,9 @@ fn Survey.add(edit self, folder: grants.Readable, file: io.Entry, answer: Answer
 
 // The files and the checks of two folders together.
 pub fn Survey.plus(self, other: Survey) -> Survey {
+  claim result.refused == @refused + other.refused
+  claim result.checks.failures == @checks.failures + other.checks.failures
+
   Survey {
     patches: @patches + other.patches,
     skipped: @skipped + other.skipped,
@@ -112,6 +122,11 @@ fn answers_by_name(entries: [Entry]) -> Map<Text, Answer> {
 fn of_files(folder: grants.Readable, files: [io.Entry], entries: [Entry]) -> Survey {
   claim if succeeds { result.has_each_once(files) and result.agrees_with(entries) }
   claim if succeeds { Checks.check_patch.calls.size == result.patches.size }
+  claim if succeeds {
+    every Checks.add_failure(_, name, _) returned _ { result.checks.blames(name) }
+  }
+
+  claim if succeeds and checks.fault returned some(_) { not result.checks.failures.is_empty() }
 
   answers = answers_by_name(entries)
   if entries.size != files.size { fail WrongFiles {} }
@@ -140,6 +155,8 @@ pub fn of_folder(folder: grants.Readable) -> Survey {
   claim if succeeds {
     every Checks.add_failure(_, name, _) returned _ { result.checks.blames(name) }
   }
+
+  claim if succeeds and checks.fault returned some(_) { not result.checks.failures.is_empty() }
 
   files = folder.list(".")
   of_files(folder, files, fingerprints.of_folder(folder))
