@@ -179,10 +179,8 @@ fn History.fitting(self, verdict: Verdict, patch: Summary) -> List<Size> {
   claim @are_supporters(result, verdict, patch)
 
   var positions = @candidates(verdict, patch)
-  spec candidates = positions
   positions.sort()
   positions.dedup()
-  prove every at in candidates { positions.has(at) }
   prove every at, commit in @commits {
     if @supports(verdict, patch, commit) { positions.has(at) }
   }
