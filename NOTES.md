@@ -32,7 +32,8 @@ The owner has decided these:
   with more or fewer of them.
 - Depth of indentation doesn't count. A run of spaces and tabs is one space, but never no space.
 - Position doesn't count: neither the line numbers nor the function name after `@@`.
-- Damage that leaves a well-formed patch gets the fingerprint of what's left. The diffstat isn't compared.
+- Damage that leaves a well-formed patch gets the fingerprint of what's left. The diffstat isn't
+  compared.
 - "Only in" from `diff -r` isn't part of the edit, and diff's notices are known only in English.
 - In a name, a control character or a byte that isn't UTF-8 is printed as U+FFFD, so two names can
   look the same.
@@ -67,7 +68,7 @@ The rest:
 - A line number in a reason is that of the saved file. For a wrapped line, it's where the line begins.
 - Every name in the folder is looked at, whatever its suffix. A subfolder, or a file with no unified
   diff, is named as skipped, and doesn't change the exit code.
-- A file that can't be fingerprinted in full is named with the reason, the others are still grouped,
+- A file that can't be fingerprinted in full is named with the reason, the others are still reported,
   and the exit code is 2. That covers a damaged or unfinished hunk (even one quoted without
   indentation in the message), several patches in one file, a merge's combined diff, mail in base64
   or quoted-printable, a link and a pipe.
