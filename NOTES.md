@@ -1,11 +1,12 @@
 # Notes
 
 ## Open questions
-- **Does a revert count if its own file is refused or skipped?** It does, as far as its message can be
-  read, since `applied` would have you close a mail whose patch was taken out again. A mail with no
-  diff counts only if it has a `From ` line with an ID, and isn't a cover letter (`[PATCH 0/3]`).
-- **Is a plain diff from or to `/dev/null` the same creation or removal as git's?** It's one more
-  change, and is taken to have mode 100644. So against a commit with another mode it's only `partly`.
+- **Does a plain diff from `/dev/null` to `b/f` create `f` or `b/f`?** Its text is the same for both.
+  It creates `f`, unless all the patch's other diffs that can tell are written without the prefixes.
+  The same goes for removing `a/f`. A plain diff from `a/f` to `b/f` always edits `f`.
+- **Should Subversion's "(nonexistent)" and `diff -N`'s date of 1970 count as `/dev/null`?** They don't,
+  with or without the prefixes. So a file that's created or removed that way doesn't match git's
+  commit, and a patch that does nothing else is `new`.
 
 ## Rules that must always hold
 1. A patch keeps its fingerprint when its hunks' line numbers move, when runs of spaces and tabs in
@@ -25,6 +26,9 @@
 11. I'm never told `new` if a commit has all the patch's changes, or if part of HISTORY was refused.
 12. Moving a patch's line numbers, resizing its runs of blanks or reordering its hunks doesn't change
     its verdict.
+13. A commit gets the same fingerprint and the same verdict whether git exports it with `--no-prefix` or
+    without.
+14. A patch that git wrote with `a/` and `b/` keeps the fingerprint that earlier releases gave it.
 
 ## Other rules
 The owner has decided these:
@@ -42,10 +46,18 @@ The owner has decided these:
   part of a diff.
 - A diff in a later mail, saved in one file below a flowed one, is refused with "the mail has to be
   decoded first", with or without `--history`.
+- A revert counts even if its own file is refused or has no diff, unless it's a cover letter
+  (`[PATCH 0/3]`). A mail with no diff has to have a `From ` line with an ID.
+- A plain diff from or to `/dev/null` is a creation or removal with mode 100644, with or without the
+  prefixes. So against a commit with another mode it's only `partly`.
 
 The rest:
-- A fingerprint covers file names as they're written (with `a/` and `b/`), modes, renames, copies and
-  a missing final newline. It ignores the mail, times, `index` lines and the order of different files.
+- A fingerprint covers file names, modes, renames, copies and a missing final newline. It ignores the
+  mail, times, `index` lines and the order of different files.
+- A file's two names count as if they had `a/` and `b/`, and are given both unless they have both. So
+  `a/f` and `a/f` name a file in the folder `a`, and `f.orig` and `f` count as `a/f.orig` and `b/f`.
+  In git's diffs the header decides, so a rename from `a/f` to `b/f` isn't taken for an edit of `f`.
+- Names with `b/` and then `a/`, as `git diff -R` writes them, count as they're written.
 - Diffs with the same `+++` name count in their order. Under two names, as when one removes a file and
   another adds it, they're taken for different files.
 - The one time that counts is a `+++` line's date of 1970-01-01 or the day before, or Subversion's
