@@ -1,0 +1,117 @@
+// Tries the real Python module on patches that are written with and without git's a/ and b/.
+import sha256
+import ./fingerprints
+
+fn fingerprint(patch: [u8]) -> Text {
+  :fingerprint(text) = fingerprints.of_patch(patch) else panic("the patch has no fingerprint")
+  text
+}
+
+// Many of these look as if they had a prefix, or as if they were two names.
+const paths = [
+  "f",
+  "a/f",
+  "b/f",
+  "a/a/f",
+  "b/b/f",
+  "dev/null",
+  "f f",
+  "my own file",
+  "f b/f",
+  "a/f b/f",
+  "f a/f b/f",
+  " f ",
+  "é",
+  "a/é",
+  "b/é f",
+  "\"f\"",
+]
+
+// A name as git writes it.
+fn written(path: Str) -> Text {
+  escaped = path.replace("\"", "\\\"").replace("é", "\\303\\251")
+  if escaped == path { escaped } else { "\"{escaped}\"" }
+}
+
+const mode: List<Text> = ["old mode 100644", "new mode 100755"]
+const binary: List<Text> = ["GIT binary patch", "literal 2", "JcmZQb0ssJH0Am0E"]
+
+// One file's diff. Only its hunk's lines are here, since the counts follow from them.
+data Diff { from: Str, to: Str, headers: List<Text> = [], hunk: List<Text> = [] }
+
+// The `---` and `+++` lines, without the tab that git puts after a name with a space.
+fn Diff.names(self, a: Str, b: Str) -> List<Text> {
+  [
+    "--- {if @headers.has("new file mode 100644") { "/dev/null" } else { written(a + @from) }}",
+    "+++ {if @headers.has("deleted file mode 100644") { "/dev/null" } else { written(b + @to) }}",
+  ]
+}
+
+fn Diff.git_line(self, a: Str, b: Str) -> Text {
+  "diff --git {written(a + @from)} {written(b + @to)}"
+}
+
+fn Diff.plain(self, a: Str, b: Str) -> Text {
+  if @hunk.is_empty() { return "" }
+  names = @names(a, b).map(name => if name[4..].has(' ') { "{name}\t\n" } else { "{name}\n" })
+  (removed, added) = (@hunk.count(line => line == "-old"), @hunk.count(line => line == "+new"))
+  "{names.join("")}@@ -1,{removed} +1,{added} @@\n{@hunk.join("\n")}\n"
+}
+
+fn Diff.git(self, a: Str, b: Str) -> Text {
+  header = @headers.map(line => "{line}\n").join("")
+  "{@git_line(a, b)}\n{header}{@plain(a, b)}{if @headers.has(binary[0]) { "\n" } else { "" }}"
+}
+
+fn creation(path: Str) -> Diff {
+  Diff { from: path, to: path, headers: ["new file mode 100644"], hunk: ["+new"] }
+}
+
+fn removal(path: Str) -> Diff {
+  Diff { from: path, to: path, headers: ["deleted file mode 100644"], hunk: ["-old"] }
+}
+
+fn line_edit(from: Str, to: Str) -> Diff { Diff { from, to, hunk: ["-old", "+new"] } }
+
+// Each kind of edit that a commit can make, for each path or pair of paths.
+fn commits() -> List<Diff> {
+  var diffs = List<Diff>()
+  for from in paths {
+    edited = line_edit(from, from)
+    diffs.extend([edited, Diff { ..edited, headers: binary, hunk: [] }])
+    for diff in [Diff { ..edited, headers: mode }, creation(from), removal(from)] {
+      diffs.extend([diff, Diff { ..diff, hunk: [] }])
+      diffs.push(Diff { ..diff, headers: diff.headers + binary, hunk: [] })
+    }
+
+    for to in paths.filter(path => path != from) {
+      for verb in ["rename", "copy"] {
+        headers = ["{verb} from {written(from)}", "{verb} to {written(to)}"]
+        diffs.extend([Diff { from, to, headers }, Diff { ..line_edit(from, to), headers }])
+      }
+    }
+  }
+
+  diffs
+}
+
+fn digest(parts: [List<u8>]) -> List<u8> {
+  sha256.sha256(parts.flat_map(part => concat(["{part.size}:", part])))
+}
+
+fn digest_lines(lines: [Text]) -> List<u8> { digest(lines.map(line => copy line.bytes)) }
+
+// What earlier releases gave git's diff, whose names counted as they were written.
+fn Diff.earlier_fingerprint(self, a: Str, b: Str) -> Text {
+  names = if @hunk.is_empty() { [@git_line(a, b)] } else { @names(a, b) }
+  hunks: List<List<u8>> = if @hunk.is_empty() { [] } else { [digest_lines(@hunk)] }
+  whole = digest([digest([digest_lines(names), digest_lines(@headers), digest(hunks)])])
+  whole[..20].map(byte => byte.hex(2)).join("")
+}
+
+test "a patch that git wrote with the prefixes keeps its fingerprint, even from git diff -R" {
+  (a, b) = each(("a/", "b/"), ("b/", "a/"))
+  for diff in commits() {
+    expect fingerprint(diff.git(a, b)) == diff.earlier_fingerprint(a, b)
+  }
+}
