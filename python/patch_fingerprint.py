@@ -2,7 +2,8 @@
 
 A fingerprint stands for the edit that a patch makes. It covers the files' names and modes, and the
 lines of each hunk. It leaves out the mail around the diff, line numbers, the order of files and
-hunks, and the length of each run of spaces and tabs.
+hunks, and the length of each run of spaces and tabs. Names that are written without git's a/ and b/
+count as if they had them.
 
 The module also splits an edit into its changes, which leave out the context too.
 
@@ -16,6 +17,7 @@ import re
 GIT_HEADER = b"diff --git "
 EMPTY_LINES = (b"", b"\r")
 NO_FILE = b"/dev/null"
+QUOTED_NAME = re.compile(rb'".*"')
 HUNK_HEADER = re.compile(rb"@@ -\d{1,18}(?:,(\d{1,18}))? \+\d{1,18}(?:,(\d{1,18}))? @@")
 ANY_HUNK_HEADER = re.compile(rb"@@+ -")
 NEXT_PATCH = re.compile(rb"From |commit [0-9a-f]{7}")
@@ -398,6 +400,45 @@ def _has_same_names(git_line, names):
     )
 
 
+def _prefixed(prefix, name):
+    if name == NO_FILE:
+        return name
+    return b'"' + prefix + name[1:] if QUOTED_NAME.fullmatch(name) else prefix + name
+
+
+def _prefixed_git_line(old, new):
+    return GIT_HEADER + _prefixed(b"a/", old) + b" " + _prefixed(b"b/", new)
+
+
+def _prefixed_names(names):
+    old, new = (name[len(b"--- "):] for name in names)
+    return [b"--- " + _prefixed(b"a/", old), b"+++ " + _prefixed(b"b/", new)]
+
+
+def _bare_git_names(git_line, headers):
+    """Returns the two names in git's line if they lack a/ and b/, or else None."""
+    both = git_line[len(GIT_HEADER):]
+    # A rename or a copy repeats its names, and never with the prefixes.
+    moved = [line.split(b" ", 2)[2] for line in headers if line.startswith((b"rename ", b"copy "))]
+    if len(moved) == 2 and b" ".join(moved) == both:
+        return moved
+
+    # Otherwise a commit has one name twice, and prefixes would make the two differ.
+    words = both.split(b" ")
+    old, new = b" ".join(words[:len(words) // 2]), b" ".join(words[len(words) // 2:])
+    return (old, new) if old == new and not moved else None
+
+
+def _add_prefixes(git_line, headers, names):
+    """Returns git's line and the `---` and `+++` lines as they'd be with a/ and b/."""
+    git_names = git_line and _bare_git_names(git_line, headers)
+    if git_names:
+        if names and _has_same_names(git_line, names):
+            names = _prefixed_names(names)
+        git_line = _prefixed_git_line(*git_names)
+    return git_line, names
+
+
 def _read_git_header(lines):
     """Returns the header's lines that count, its index line, and whether the contents change."""
     headers, blob_ids, promises_changes = [], None, False
@@ -435,9 +476,12 @@ def _read_file(lines):
         git_line = lines.take()
         headers, blob_ids, promises_changes = _read_git_header(lines)
 
-    names, hunks, is_binary = [git_line], [], False
+    names, hunks, is_removed, is_binary = [], [], False, False
     if _at_file_names(lines):
         names, hunks, is_removed = _read_unified_diff(lines)
+    git_line, names = _add_prefixes(git_line, headers, names)
+
+    if hunks:
         if headers and not _has_same_names(git_line, names):
             # Git's header may be all of one file's diff, and these the hunks of another.
             headers.append(git_line)
@@ -456,7 +500,7 @@ def _read_file(lines):
         raise lines.error("the patch is cut short")
 
     _skip_text_after_diff(lines, is_binary)
-    return _File(git_line, names, headers, hunks)
+    return _File(git_line, names or [git_line], headers, hunks)
 
 
 def _in_order_of_name(files):

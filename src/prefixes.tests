@@ -1,6 +1,7 @@
 // Tries the real Python module on patches that are written with and without git's a/ and b/.
 import sha256
-import ./fingerprints
+import ./fingerprints { changes_of }
+import ./model
 
 fn fingerprint(patch: [u8]) -> Text {
   :fingerprint(text) = fingerprints.of_patch(patch) else panic("the patch has no fingerprint")
@@ -114,4 +115,28 @@ test "a patch that git wrote with the prefixes keeps its fingerprint, even from 
   for diff in commits() {
     expect fingerprint(diff.git(a, b)) == diff.earlier_fingerprint(a, b)
   }
+}
+
+fn expect_twins(bare: [u8], prefixed: [u8]) {
+  expect fingerprint(bare) == fingerprint(prefixed)
+  expect changes_of(bare) == changes_of(prefixed)
+}
+
+test "each kind of edit is the same whether git writes it with the prefixes or without" {
+  for diff in commits() { expect_twins(diff.git("", ""), diff.git("a/", "b/")) }
+}
+
+test "no two edits are taken for one, though their paths look like prefixes" {
+  patches = commits().map(diff => diff.git("", ""))
+  expect Set.of(patches.map(patch => fingerprint(patch))).size == patches.size
+  expect Set.of(patches.map(patch => changes_of(patch))).size == patches.size
+}
+
+test "the diffs of several files are the same patch too" (choices: model.Few<u16>) {
+  all = commits()
+  diffs = choices.map(choice => all[Int(choice) % all.size])
+  expect_twins(
+    diffs.map(diff => diff.git("", "")).join(""),
+    diffs.map(diff => diff.git("a/", "b/")).join(""),
+  )
 }
