@@ -406,6 +406,12 @@ def _prefixed(prefix, name):
     return b'"' + prefix + name[1:] if QUOTED_NAME.fullmatch(name) else prefix + name
 
 
+def _without_prefix(prefix, name):
+    """Returns None if the name doesn't have that prefix."""
+    quote = b'"' if QUOTED_NAME.fullmatch(name) else b""
+    return quote + name[len(quote + prefix):] if name.startswith(quote + prefix) else None
+
+
 def _prefixed_git_line(old, new):
     return GIT_HEADER + _prefixed(b"a/", old) + b" " + _prefixed(b"b/", new)
 
@@ -565,10 +571,10 @@ def _rest_of_edit(file):
 
     # A plain diff can create or remove a file too. It's given the header that git would write.
     old, new = (name[len(b"--- "):] for name in file.names)
-    if old == NO_FILE and new.startswith(b"b/"):
-        return [b"%sa/%s %s" % (GIT_HEADER, new[2:], new), b"new file mode 100644"]
-    if new == NO_FILE and old.startswith(b"a/"):
-        return [b"%s%s b/%s" % (GIT_HEADER, old, old[2:]), b"deleted file mode 100644"]
+    if old == NO_FILE and (name := _without_prefix(b"b/", new)):
+        return [_prefixed_git_line(name, name), b"new file mode 100644"]
+    if new == NO_FILE and (name := _without_prefix(b"a/", old)):
+        return [_prefixed_git_line(name, name), b"deleted file mode 100644"]
     return file.names if NO_FILE in (old, new) else []
 
 

@@ -140,3 +140,9 @@ test "the diffs of several files are the same patch too" (choices: model.Few<u16
     diffs.map(diff => diff.git("a/", "b/")).join(""),
   )
 }
+
+test "a plain diff creates or removes a file as git does, even if its name is in quotes" {
+  for diff in paths.flat_map(path => [creation(path), removal(path)]) {
+    expect changes_of(diff.plain("a/", "b/")) == changes_of(diff.git("a/", "b/"))
+  }
+}
