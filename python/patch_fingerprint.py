@@ -17,7 +17,10 @@ import re
 GIT_HEADER = b"diff --git "
 EMPTY_LINES = (b"", b"\r")
 NO_FILE = b"/dev/null"
-QUOTED_NAME = re.compile(rb'".*"')
+# git and diff put a name in quotes only if it has an escape or a space.
+QUOTED_NAME = re.compile(rb'"(?=.*[\\ ]).*"')
+# Two names on one line, wherever the first ends.
+PREFIXED_NAMES = re.compile(rb'"?a/.* "?b/|"?b/.* "?a/')
 HUNK_HEADER = re.compile(rb"@@ -\d{1,18}(?:,(\d{1,18}))? \+\d{1,18}(?:,(\d{1,18}))? @@")
 ANY_HUNK_HEADER = re.compile(rb"@@+ -")
 NEXT_PATCH = re.compile(rb"From |commit [0-9a-f]{7}")
@@ -392,8 +395,12 @@ def _check_pairs(lines, headers):
             raise lines.error("the file's header is incomplete")
 
 
+def _unmarked(names):
+    return [name[len(b"--- "):] for name in names]
+
+
 def _has_same_names(git_line, names):
-    old, new = (name[len(b"--- "):] for name in names)
+    old, new = _unmarked(names)
     return (
         (old == NO_FILE or git_line.startswith(GIT_HEADER + old + b" "))
         and (new == NO_FILE or git_line.endswith(b" " + new))
@@ -417,32 +424,50 @@ def _prefixed_git_line(old, new):
 
 
 def _prefixed_names(names):
-    old, new = (name[len(b"--- "):] for name in names)
+    old, new = _unmarked(names)
     return [b"--- " + _prefixed(b"a/", old), b"+++ " + _prefixed(b"b/", new)]
 
 
-def _bare_git_names(git_line, headers):
+def _are_bare(names):
+    """Says whether the `---` and `+++` lines lack a/ and b/, as far as they alone can tell."""
+    old, new = _unmarked(names)
+    old_start, new_start = (name.removeprefix(b'"')[:2] for name in (old, new))
+    if NO_FILE in (old, new):
+        return old_start != b"a/" and new_start != b"b/"
+    return {old_start, new_start} != {b"a/", b"b/"}  # git diff -R swaps them.
+
+
+def _bare_git_names(git_line, headers, names):
     """Returns the two names in git's line if they lack a/ and b/, or else None."""
     both = git_line[len(GIT_HEADER):]
     # A rename or a copy repeats its names, and never with the prefixes.
     moved = [line.split(b" ", 2)[2] for line in headers if line.startswith((b"rename ", b"copy "))]
     if len(moved) == 2 and b" ".join(moved) == both:
         return moved
+    if names and b" ".join(_unmarked(names)) == both:
+        return _unmarked(names) if _are_bare(names) else None
 
-    # Otherwise a commit has one name twice, and prefixes would make the two differ.
+    # Nothing says which space parts the names. Any other commit has one name twice, which prefixes
+    # would set apart. Two paths that git compares outside a repository are parted in the middle too.
     words = both.split(b" ")
     old, new = b" ".join(words[:len(words) // 2]), b" ".join(words[len(words) // 2:])
-    return (old, new) if old == new and not moved else None
+    if len(words) % 2 or (PREFIXED_NAMES.match(both) and (moved or old != new)):
+        return None
+    return old, new
 
 
 def _add_prefixes(git_line, headers, names):
     """Returns git's line and the `---` and `+++` lines as they'd be with a/ and b/."""
-    git_names = git_line and _bare_git_names(git_line, headers)
+    is_bare = names and _are_bare(names)
+    # Git's line decides for its own names, but these may be those of another file's plain diff.
+    git_names = git_line and _bare_git_names(git_line, headers, names)
     if git_names:
-        if names and _has_same_names(git_line, names):
-            names = _prefixed_names(names)
         git_line = _prefixed_git_line(*git_names)
-    return git_line, names
+        if names and all(name in (own, NO_FILE) for name, own in zip(_unmarked(names), git_names)):
+            is_bare = True
+    elif git_line and is_bare and _has_same_names(git_line, names):
+        is_bare = False
+    return git_line, _prefixed_names(names) if is_bare else names
 
 
 def _read_git_header(lines):
@@ -570,7 +595,7 @@ def _rest_of_edit(file):
         return names + [line for line in file.headers if line != file.git_line]
 
     # A plain diff can create or remove a file too. It's given the header that git would write.
-    old, new = (name[len(b"--- "):] for name in file.names)
+    old, new = _unmarked(file.names)
     if old == NO_FILE and (name := _without_prefix(b"b/", new)):
         return [_prefixed_git_line(name, name), b"new file mode 100644"]
     if new == NO_FILE and (name := _without_prefix(b"a/", old)):

@@ -67,7 +67,7 @@ test "a plain diff creates or removes a file as git does" {
   changes = changes_of(plain)
   expect changes.size == 2 and changes == changes_of(git_line + header + plain)
 
-  // Names count as they're written.
+  // Without the slash, the letter is part of the name.
   renamed = changes_of(plain.replace("/f", "f"))
   expect renamed.size == 2 and not renamed.any(change => changes.has(change))
 }

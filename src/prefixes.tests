@@ -146,3 +146,68 @@ test "a plain diff creates or removes a file as git does, even if its name is in
     expect changes_of(diff.plain("a/", "b/")) == changes_of(diff.git("a/", "b/"))
   }
 }
+
+test "a plain diff is the same with the prefixes or without" {
+  for path in paths {
+    var diffs: List<Diff> = [line_edit(path, path)]
+
+    // The others are the very text of another file's diff, with the prefixes.
+    if not path.starts_with("b/") { diffs.push(creation(path)) }
+    if not path.starts_with("a/") { diffs.push(removal(path)) }
+    for diff in diffs { expect_twins(diff.plain("", ""), diff.plain("a/", "b/")) }
+  }
+}
+
+test "Subversion's notes on a name count as they do with the prefixes" {
+  (from, to, hunk) = each(
+    ("(revision 7)", "(working copy)", "@@ -1 +1 @@\n-old\n+new\n"),
+    ("(nonexistent)", "(working copy)", "@@ -0,0 +1 @@\n+new\n"),
+    ("(revision 7)", "(nonexistent)", "@@ -1 +0,0 @@\n-old\n"),
+  )
+
+  for path in paths {
+    expect_twins(
+      "Index: {path}\n===\n--- {path}\t{from}\n+++ {path}\t{to}\n{hunk}",
+      "--- a/{path}\t{from}\n+++ b/{path}\t{to}\n{hunk}",
+    )
+  }
+}
+
+test "other prefixes and suffixes are part of the name, with a/ and b/ or without" {
+  (old_form, new_form) = each(("old/*", "new/*"), ("*.orig", "*"), ("a/*", "new/*"), ("i/*", "w/*"))
+  for path in ["f", "src/f", "my file", "é"] {
+    (from, to) = (old_form.replace("*", path), new_form.replace("*", path))
+    diff = line_edit(from, to)
+    expect_twins(diff.plain("", ""), diff.plain("a/", "b/"))
+    expect_twins(diff.git("", ""), diff.git("a/", "b/"))
+    expect changes_of(diff.plain("", "")) != changes_of(line_edit(path, path).plain("", ""))
+
+    no_lines = Diff { from, to, headers: binary }
+    expect_twins(no_lines.git("", ""), no_lines.git("a/", "b/"))
+  }
+}
+
+test "two paths that git compared outside a repository keep their fingerprint" {
+  for from in paths {
+    for to in paths {
+      diff = line_edit(from, to)
+      expect fingerprint(diff.git("a/", "b/")) == diff.earlier_fingerprint("a/", "b/")
+    }
+  }
+
+  no_lines = Diff { from: "f", to: each("g", "my file", "my own file"), headers: mode }
+  expect fingerprint(no_lines.git("a/", "b/")) == no_lines.earlier_fingerprint("a/", "b/")
+}
+
+test "git's header and another file's plain diff each have their own prefixes, or none" {
+  (a, b) = each(("", ""), ("a/", "b/"))
+  (plain_a, plain_b) = each(("", ""), ("a/", "b/"))
+  for path in paths.filter(path => path != "f") {
+    header = Diff { from: path, to: path, headers: mode }
+    other = line_edit("f", "f")
+    expect_twins(
+      header.git(a, b) + other.plain(plain_a, plain_b),
+      header.git("a/", "b/") + other.plain("a/", "b/"),
+    )
+  }
+}
