@@ -2,7 +2,7 @@
 
 ## Open questions
 - **Does a plain diff from `/dev/null` to `b/f` create `f` or `b/f`?** Its text is the same for both.
-  It creates `f`, unless all the patch's other diffs that can tell are written without the prefixes.
+  It creates `f`, unless the patch's other plain diffs show that it has no prefixes.
   The same goes for removing `a/f`. A plain diff from `a/f` to `b/f` always edits `f`.
 - **Should Subversion's "(nonexistent)" and `diff -N`'s date of 1970 count as `/dev/null`?** They don't,
   with or without the prefixes. So a file that's created or removed that way doesn't match git's

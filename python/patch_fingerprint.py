@@ -86,7 +86,8 @@ ONLY_MENTIONED = "the patch doesn't say how this file changes"
 LINE_COUNTS = {b" ": (1, 1), b"": (1, 1), b"-": (1, 0), b"+": (0, 1)}
 
 # One file's diff. `git_line` may be None, and `headers` is what counts besides the names and hunks.
-_File = collections.namedtuple("_File", "git_line names headers hunks")
+# `was_bare` says whether its names had to be given a/ and b/, and is None if it alone can't tell.
+_File = collections.namedtuple("_File", "git_line names headers hunks was_bare")
 
 
 class BadPatch(Exception):
@@ -429,11 +430,11 @@ def _prefixed_names(names):
 
 
 def _are_bare(names):
-    """Says whether the `---` and `+++` lines lack a/ and b/, as far as they alone can tell."""
+    """Says whether the `---` and `+++` lines lack a/ and b/, or returns None if they can't tell."""
     old, new = _unmarked(names)
     old_start, new_start = (name.removeprefix(b'"')[:2] for name in (old, new))
     if NO_FILE in (old, new):
-        return old_start != b"a/" and new_start != b"b/"
+        return None if old_start == b"a/" or new_start == b"b/" else True
     return {old_start, new_start} != {b"a/", b"b/"}  # git diff -R swaps them.
 
 
@@ -447,8 +448,8 @@ def _bare_git_names(git_line, headers, names):
     if names and b" ".join(_unmarked(names)) == both:
         return _unmarked(names) if _are_bare(names) else None
 
-    # Nothing says which space parts the names. Any other commit has one name twice, which prefixes
-    # would set apart. Two paths that git compares outside a repository are parted in the middle too.
+    # Any other commit has one name twice, so the middle space parts them, and prefixes would make
+    # them differ. For two paths that git compared outside a repository, that space is a guess.
     words = both.split(b" ")
     old, new = b" ".join(words[:len(words) // 2]), b" ".join(words[len(words) // 2:])
     if len(words) % 2 or (PREFIXED_NAMES.match(both) and (moved or old != new)):
@@ -457,17 +458,31 @@ def _bare_git_names(git_line, headers, names):
 
 
 def _add_prefixes(git_line, headers, names):
-    """Returns git's line and the `---` and `+++` lines as they'd be with a/ and b/."""
-    is_bare = names and _are_bare(names)
-    # Git's line decides for its own names, but these may be those of another file's plain diff.
-    git_names = git_line and _bare_git_names(git_line, headers, names)
-    if git_names:
-        git_line = _prefixed_git_line(*git_names)
-        if names and all(name in (own, NO_FILE) for name, own in zip(_unmarked(names), git_names)):
-            is_bare = True
-    elif git_line and is_bare and _has_same_names(git_line, names):
-        is_bare = False
-    return git_line, _prefixed_names(names) if is_bare else names
+    """Returns git's line and the names as they'd be with a/ and b/, and whether they were bare."""
+    is_bare = _are_bare(names) if names else None
+    if git_line:
+        # Git's line decides for its own names, but these may be those of another file's plain diff.
+        git_names = _bare_git_names(git_line, headers, names)
+        if git_names:
+            git_line = _prefixed_git_line(*git_names)
+            if all(name in (own, NO_FILE) for name, own in zip(_unmarked(names), git_names)):
+                is_bare = True
+        elif is_bare and _has_same_names(git_line, names):
+            is_bare = False
+        if is_bare is None:
+            is_bare = git_names is not None
+    return git_line, _prefixed_names(names) if is_bare and names else names, is_bare
+
+
+def _settle_prefixes(files):
+    """Takes a created b/f or a removed a/f for a whole path, if the other plain diffs are bare."""
+    # Git's diffs have no say, or --no-prefix would change a diff that a commit's message quotes.
+    if {file.was_bare for file in files if not file.git_line} != {True, None}:
+        return files
+    return [
+        file._replace(names=_prefixed_names(file.names)) if file.was_bare is None else file
+        for file in files
+    ]
 
 
 def _read_git_header(lines):
@@ -510,7 +525,7 @@ def _read_file(lines):
     names, hunks, is_removed, is_binary = [], [], False, False
     if _at_file_names(lines):
         names, hunks, is_removed = _read_unified_diff(lines)
-    git_line, names = _add_prefixes(git_line, headers, names)
+    git_line, names, was_bare = _add_prefixes(git_line, headers, names)
 
     if hunks:
         if headers and not _has_same_names(git_line, names):
@@ -531,13 +546,13 @@ def _read_file(lines):
         raise lines.error("the patch is cut short")
 
     _skip_text_after_diff(lines, is_binary)
-    return _File(git_line, names or [git_line], headers, hunks)
+    return _File(git_line, names or [git_line], headers, hunks, was_bare)
 
 
 def _in_order_of_name(files):
     """Returns the diffs' digests. Those that write one file stay in the order that they apply."""
     by_file = {}
-    for _, names, headers, hunks in files:
+    for _, names, headers, hunks, _ in files:
         digest = _digest([_digest(names), _digest(headers), _digest(sorted(map(_digest, hunks)))])
         name = names[0] if names[-1] == b"+++ " + NO_FILE else names[-1]
         by_file.setdefault(name, (names, []))[1].append(digest)
@@ -567,7 +582,7 @@ def _read_files(patch):
         raise lines.error("the patch is cut short")
     if files and (fragment or notice):
         raise fragment or notice
-    return files
+    return _settle_prefixes(files)
 
 
 def fingerprint(patch):

@@ -211,3 +211,19 @@ test "git's header and another file's plain diff each have their own prefixes, o
     )
   }
 }
+
+test "a plain creation or removal is read as the patch's other plain diffs are written" {
+  other = line_edit("g", "g")
+  (bare, prefixed) = (other.plain("", ""), other.plain("a/", "b/"))
+  for diff in paths.flat_map(path => [creation(path), removal(path)]) {
+    with_prefixes = diff.plain("a/", "b/")
+    expect_twins(diff.plain("", "") + bare, with_prefixes + prefixed)
+    expect_twins(bare + diff.plain("", ""), prefixed + with_prefixes)
+
+    // If the others are written in both ways, what looks like a prefix is one.
+    expect_twins(with_prefixes + bare + prefixed, with_prefixes + prefixed + prefixed)
+
+    // A commit's message may quote it, and git exports that the same in either way.
+    expect_twins(with_prefixes + other.git("", ""), with_prefixes + other.git("a/", "b/"))
+  }
+}
