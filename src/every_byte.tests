@@ -75,6 +75,16 @@ test "every byte of a file's name counts" {
   expect Set.of(prints).size == Set.of(names).size
 }
 
+test "so does every byte of a name that has no a/ or b/" {
+  names = bytes_except("\n\t").flat_map(byte => placed([byte])) + placed([])
+  patch = patch_with_line("+", "new")
+  first = patch.replace("/f", "/first")
+  for name in names {
+    bare = concat([first, "--- ", name, "\n+++ ", name, "\n@@ -0,0 +1 @@\n+new\n"])
+    expect fingerprint(bare) == fingerprint(first + patch.replace("/f", concat(["/", name])))
+  }
+}
+
 test "every place in a long line counts" {
   line = List.filled(1100, u8('a'))
   texts = List.filled_by(line.size, at => concat([line[..at], "b", line[at + 1..]]))

@@ -345,3 +345,102 @@ test "verdicts that nobody reads are reported" with scenarios {
     expect process.wait_for_exit(1m) == 3
   })
 }
+
+// The next four are the cases that came with the request to match patches without a/ and b/.
+fn bare(patch: Str) -> Text { patch.replace("a/", "").replace("b/", "") }
+
+const return_two = "@@ -1,4 +1,4 @@\n int f(void)\n \{\n-\treturn 1;\n+\treturn 2;\n }\n"
+const returns_two = mail("Return two", diff("src/f.c", return_two), 1)
+const says_y = mail("Say y", diff("doc/g", "@@ -1 +1 @@\n-x\n+y\n"), 3)
+const says_x = mail("Revert \"Say y\"", diff("doc/g", "@@ -1 +1 @@\n-y\n+x\n"), 4, reverts: 3)
+
+test "a patch without the prefixes gets its verdict, in either folder" with scenarios {
+  digit = mail("Use a digit", diff("list", hunk(1, " one\n two\n-three\n+3\n four\n five\n")), 2)
+  inbox: Files = [("1.eml", bare(returns_two)), ("2.eml", bare(digit)), ("3.eml", says_y)]
+  history: Files = [
+    ("0001.patch", returns_two),
+    ("0002.patch", digit.replace(" one", " zero")),
+    ("0003.patch", bare(says_y)),
+    ("0004.patch", bare(says_x)),
+  ]
+
+  verdicts = """
+    applied: 1.eml: [PATCH] Return two
+      0001.patch: [PATCH] Return two
+    likely: 2.eml: [PATCH] Use a digit
+      0002.patch: [PATCH] Use a digit
+    reverted: 3.eml: [PATCH] Say y
+      0003.patch: [PATCH] Say y
+    3 patches: 1 applied, 1 likely, 1 reverted, 0 partly, 0 new, 0 unknown
+    """
+  expect_run(inbox, history, verdicts, [7, 2, 2, 0, 26])
+}
+
+test "it's new with other prefixes, or with a suffix" with scenarios {
+  inbox: Files = [
+    ("1-bare.diff", "--- src/f.c\n+++ src/f.c\n{return_two}"),
+    ("2-trees.diff", "--- old/src/f.c\n+++ new/src/f.c\n{return_two}"),
+    ("3-orig.diff", "--- src/f.c.orig\n+++ src/f.c\n{return_two}"),
+  ]
+
+  verdicts = """
+    applied: 1-bare.diff
+      0001.patch: [PATCH] Return two
+    new: 2-trees.diff
+    new: 3-orig.diff
+    3 patches: 1 applied, 0 likely, 0 reverted, 0 partly, 2 new, 0 unknown
+    """
+  expect_run(inbox, [("0001.patch", returns_two)], verdicts, [4, 4, 4, 0, 24])
+}
+
+test "a plain diff from or to /dev/null has mode 100644 without the prefixes too" with scenarios {
+  notes = "--- /dev/null\n+++ b/doc/notes\n@@ -0,0 +1 @@\n+new\n"
+  script = "--- /dev/null\n+++ b/run\n@@ -0,0 +1 @@\n+go\n"
+  list = "--- a/list\n+++ /dev/null\n@@ -1 +0,0 @@\n-old\n"
+  inbox: Files = [("1.diff", bare(notes)), ("2.diff", bare(script)), ("3.diff", bare(list))]
+  history: Files = [
+    (
+      "0001.patch",
+      mail("Add notes", "diff --git a/doc/notes b/doc/notes\nnew file mode 100644\n{notes}"),
+    ),
+    ("0002.patch", mail("Add a script", "diff --git a/run b/run\nnew file mode 100755\n{script}")),
+    (
+      "0003.patch",
+      mail("Drop the list", "diff --git a/list b/list\ndeleted file mode 100644\n{list}"),
+    ),
+  ]
+
+  verdicts = """
+    likely: 1.diff
+      0001.patch: [PATCH] Add notes
+    partly: 2.diff
+      1 of 2 changes in 0002.patch: [PATCH] Add a script
+    likely: 3.diff
+      0003.patch: [PATCH] Drop the list
+    3 patches: 0 applied, 2 likely, 0 reverted, 1 partly, 0 new, 0 unknown
+    """
+  expect_run(inbox, history, verdicts, [6, 0, 0, 0, 16])
+}
+
+test "a patch without the prefixes can be flowed, or have a refused revert" with scenarios {
+  flowed = bare(returns_two)
+    .replace("two\n\n", "two\nContent-Type: text/plain; format=flowed\n\n")
+    .replace("\n ", "\n  ")
+    .replace("--git ", "--git \n")
+  inbox: Files = [("1.eml", flowed.replace("\n", "\r\n")), ("2.eml", bare(says_y))]
+  history: Files = [
+    ("0001.patch", returns_two),
+    ("0002.patch", says_y),
+    ("0003.patch", says_x.cut_text("+x").0),
+  ]
+
+  verdicts = """
+    applied: 1.eml: [PATCH] Return two
+      0001.patch: [PATCH] Return two
+    reverted: 2.eml: [PATCH] Say y
+      0002.patch: [PATCH] Say y
+    2 patches: 1 applied, 0 likely, 1 reverted, 0 partly, 0 new, 0 unknown
+    """
+  stderr = "patchprint: history/0003.patch: line 14: the patch is cut short\n"
+  expect_run(inbox, history, verdicts, [4, 2, 2, 0, 16], stderr, exit_code: 2)
+}

@@ -224,6 +224,12 @@ test "a patch is the same however a mailer flows it" (diffs: Few<Diff>, mailer: 
   expect_twins(concat([from_line, mailer.send(body)]), ended(body, "\n"))
 }
 
+test "so is one without a/ and b/" (choices: Few<u8>, mailer: Mailer) {
+  prefixed = ended(diff_lines(choices.map(choice => Diff.sample(choice))), "\n")
+  bare = lines_of(prefixed.replace(" a/", " ").replace(" b/", " "))
+  expect_twins(concat([from_line, mailer.send(bare)]), prefixed)
+}
+
 test "a damaged patch gets the same answer when it's flowed, with the saved file's line number" (
   diffs: Few<Diff>,
   insertions: Few<(u8, u8)>,

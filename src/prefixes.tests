@@ -227,3 +227,79 @@ test "a plain creation or removal is read as the patch's other plain diffs are w
     expect_twins(with_prefixes + other.git("", ""), with_prefixes + other.git("a/", "b/"))
   }
 }
+
+// The rest are the cases that came with the request, apart from those in history.tests.
+fn without_prefixes(patch: Str) -> Text { patch.replace("a/", "").replace("b/", "") }
+
+const return_two = "@@ -1,4 +1,4 @@\n int f(void)\n \{\n-\treturn 1;\n+\treturn 2;\n }\n"
+
+test "git's two exports and Subversion's diff share a fingerprint" {
+  prefixed = "diff --git a/src/f.c b/src/f.c\nindex 06f5969..b93771e 100644\n"
+    + "--- a/src/f.c\n+++ b/src/f.c\n{return_two}-- \n2.39.5\n"
+  subversion = "Index: src/f.c\n{"=".repeat(67)}\n"
+    + "--- src/f.c\t(revision 7)\n+++ src/f.c\t(working copy)\n{return_two}"
+  expect fingerprint(prefixed) == "5621b8e55fe2290d1bb7430aa253a4bf96b9dfe3"
+  expect_twins(each(without_prefixes(prefixed), subversion), prefixed)
+}
+
+test "each kind of edit has its known fingerprint, with spaces and quotes too" {
+  (expected, prefixed) = each(
+    (
+      "2e93c02de43346075932519d55d79acec31a79df",
+      "diff --git a/logo b/logo\n"
+        + "index daa8f618e0690a8d31f6b1f9d29a5dee879911c1..10f50c4d4bd377007eaba60150cf5a6569eac0d1 100644\n"
+        + "GIT binary patch\nliteral 2\nJcmZQb0ssJH0Am0E\n\nliteral 2\nJcmZQb1ONbI0Ac_D\n\n",
+    ),
+    (
+      "8df0337f8e04bb8d2f94e6db245000f164905de8",
+      "diff --git a/f.c b/src/g.c\nsimilarity index 100%\ncopy from f.c\ncopy to src/g.c\n",
+    ),
+    (
+      "90ecd907456ad8ff88d077f6ac9217f54a60bd54",
+      "diff --git a/src/n b/src/n\nnew file mode 100644\nindex 0000000..3e75765\n"
+        + "--- /dev/null\n+++ b/src/n\n@@ -0,0 +1 @@\n+new\n",
+    ),
+    (
+      "a34a55d1b340248b7bcbc71c0eb4b773e1024d87",
+      "diff --git a/run b/run\nold mode 100644\nnew mode 100755\n",
+    ),
+    (
+      "e9f4733b52105df5f36aa7856f0a0e292bac9faa",
+      "diff --git a/src/o b/src/o\ndeleted file mode 100644\nindex 3367afd..0000000\n"
+        + "--- a/src/o\n+++ /dev/null\n@@ -1 +0,0 @@\n-old\n",
+    ),
+    (
+      "144a6d5954273270ed4eb31b5c0f03354592bc86",
+      "diff --git a/f.c b/src/g.c\nsimilarity index 59%\nrename from f.c\nrename to src/g.c\n"
+        + "index 06f5969..b93771e 100644\n--- a/f.c\n+++ b/src/g.c\n{return_two}",
+    ),
+    (
+      "4723b2ac332ce5aad47d4fe41155105e994c73e1",
+      "diff --git \"a/doc/caf\\303\\251\" \"b/doc/caf\\303\\251\"\n"
+        + "index 587be6b..975fbec 100644\n--- \"a/doc/caf\\303\\251\"\n"
+        + "+++ \"b/doc/caf\\303\\251\"\n@@ -1 +1 @@\n-x\n+y\n",
+    ),
+    (
+      "2551827d0ab81ca87f8797b2a0b2d209ef112903",
+      "diff --git a/cafe \"b/caf\\303\\251\"\nsimilarity index 100%\nrename from cafe\n"
+        + "rename to \"caf\\303\\251\"\n",
+    ),
+    (
+      "2843474c6f1412988fb40e1f8c978e0ad2e9c563",
+      "diff --git a/my file b/my file\nindex 587be6b..975fbec 100644\n--- a/my file\t\n"
+        + "+++ b/my file\t\n@@ -1 +1 @@\n-x\n+y\n",
+    ),
+    (
+      "75792ba832e655ca37c2a390fa046e6e694462ad",
+      "diff --git a/my file b/my file\nold mode 100644\nnew mode 100755\n",
+    ),
+    (
+      "e0612cdd0f6a7c11b5c4d90407ab2077c0b0888c",
+      "diff --git a/my file b/your own file\nsimilarity index 100%\nrename from my file\n"
+        + "rename to your own file\n",
+    ),
+  )
+
+  expect fingerprint(prefixed) == expected
+  expect_twins(without_prefixes(prefixed), prefixed)
+}
