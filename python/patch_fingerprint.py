@@ -459,6 +459,9 @@ def _bare_git_names(git_line, headers, names):
 
 def _add_prefixes(git_line, headers, names):
     """Returns git's line and the names as they'd be with a/ and b/, and whether they were bare."""
+    if not headers and names and names[0].startswith(b"--- a/") and names[1].startswith(b"+++ b/"):
+        return git_line, names, False  # Most diffs are like this, and the checks read each often.
+
     is_bare = _are_bare(names) if names else None
     if git_line:
         # Git's line decides for its own names, but these may be those of another file's plain diff.
