@@ -444,3 +444,51 @@ test "a patch without the prefixes can be flowed, or have a refused revert" with
   stderr = "patchprint: history/0003.patch: line 14: the patch is cut short\n"
   expect_run(inbox, history, verdicts, [4, 2, 2, 0, 16], stderr, exit_code: 2)
 }
+
+// The rest are the cases that came with the report of five wrong verdicts.
+const use_tab = diff("Makefile", hunk(1, " all:\n-    cc x.c\n+\tcc x.c\n"))
+const use_spaces = diff("Makefile", hunk(1, " all:\n-\tcc x.c\n+    cc x.c\n"))
+const say_new = diff("f", hunk(1, "-old\n+new\n"))
+const say_old = diff("f", hunk(1, "-new\n+old\n"))
+
+test "a revert doesn't pass for the indentation or the move that it undoes" with scenarios {
+  one_last = diff("list", hunk(1, "-one\n two\n three\n four\n+one\n"))
+  one_first = diff("list", hunk(1, "+one\n two\n three\n four\n-one\n"))
+  inbox: Files = [("1.eml", mail("Use a tab", use_tab)), ("2.eml", mail("Put one last", one_last))]
+  history: Files = [
+    ("0001.patch", mail("Use a tab", use_tab, 1)),
+    ("0002.patch", mail("Revert \"Use a tab\"", use_spaces, 2, reverts: 1)),
+    ("0003.patch", mail("Put one last", one_last, 3)),
+    ("0004.patch", mail("Revert \"Put one last\"", one_first, 4, reverts: 3)),
+  ]
+
+  verdicts = """
+    reverted: 1.eml: [PATCH] Use a tab
+      0001.patch: [PATCH] Use a tab
+    reverted: 2.eml: [PATCH] Put one last
+      0003.patch: [PATCH] Put one last
+    2 patches: 0 applied, 0 likely, 2 reverted, 0 partly, 0 new, 0 unknown
+    """
+  expect_run(inbox, history, verdicts, [6, 3, 3, 0, 36])
+}
+
+test "a reverted patch is applied by the commit that brings it back, and no other" with scenarios {
+  inbox: Files = [("1.eml", mail("Use a tab", use_tab)), ("2.eml", mail("Say new", say_new))]
+  history: Files = [
+    ("0001.patch", mail("Use a tab", use_tab, 1)),
+    ("0002.patch", mail("Revert \"Use a tab\"", use_spaces, 2, reverts: 1)),
+    ("0003.patch", mail("Use a tab after all", use_tab, 3)),
+    ("0004.patch", mail("Say new", say_new, 4)),
+    ("0005.patch", mail("Revert \"Say new\"", say_old, 5, reverts: 4)),
+    ("0006.patch", mail("Reapply \"Say new\"", say_new, 6, reverts: 5)),
+  ]
+
+  verdicts = """
+    applied: 1.eml: [PATCH] Use a tab
+      0003.patch: [PATCH] Use a tab after all
+    applied: 2.eml: [PATCH] Say new
+      0006.patch: [PATCH] Reapply "Say new"
+    2 patches: 2 applied, 0 likely, 0 reverted, 0 partly, 0 new, 0 unknown
+    """
+  expect_run(inbox, history, verdicts, [8, 4, 4, 0, 48])
+}
