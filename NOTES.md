@@ -29,6 +29,8 @@
 13. A commit gets the same fingerprint and the same verdict whether git exports it with `--no-prefix` or
     without.
 14. A patch that git wrote with `a/` and `b/` keeps the fingerprint that earlier releases gave it.
+15. A patch that's committed once and then undone by a plain `git revert` is never `applied` or `likely`
+    against git's export of those two commits.
 
 ## Other rules
 The owner has decided these:

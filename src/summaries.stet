@@ -79,7 +79,7 @@ pub fn of_history(folder: grants.Readable, found: Survey) -> History {
     contents = folder.read(patch.name)
     ids = reverts.ids_in(contents)
     reverted.extend(ids.reverted)
-    commits.push(Commit { id: ids.own, patch: summary(patch, contents) })
+    commits.push(Commit { id: ids.own, patch: summary(patch, contents), reverts: ids.reverted })
   }
 
   History(commits, reverted, not found.refused.is_empty())

@@ -10,7 +10,7 @@ pub data Summary { name: Text, subject: Text, fingerprint: Text, changes: Map<Ch
 
 pub type Times = Int where it >= 1
 
-pub data Commit { id: Id?, patch: Summary }
+pub data Commit { id: Id?, patch: Summary, reverts: List<Id> = [] }
 
 pub fn tally(changes: [Change]) -> Map<Change, Times> {
   claim every change: Change {
@@ -29,6 +29,10 @@ pub spec fn has_all(commit: Summary, patch: Summary) -> Bool {
   }
 }
 
+spec fn has_patch(commit: Summary, patch: Summary) -> Bool {
+  commit.fingerprint == patch.fingerprint or has_all(commit, patch)
+}
+
 spec fn has_some(commit: Summary, patch: Summary) -> Bool {
   any change, _ in patch.changes { commit.changes.has(change) and not change.is_blank }
 }
@@ -40,6 +44,12 @@ fn Summary.has_all_of(self, patch: Summary) -> Bool {
   claim result == has_all(self, patch)
 
   not patch.changes.is_empty() and patch.changes.all((change, times) => @times(change) >= times)
+}
+
+fn Summary.has(self, patch: Summary) -> Bool {
+  claim result == has_patch(self, patch)
+
+  @fingerprint == patch.fingerprint or @has_all_of(patch)
 }
 
 fn Summary.has_some_of(self, patch: Summary) -> Bool {
@@ -57,14 +67,24 @@ spec fn is_listed<K: Key>(index: Map<K, List<Size>>, key: K, at: Int) -> Bool {
   index.get(key) is some(positions) and any position in positions { position == at }
 }
 
-// The indexes give the positions of the commits that have each fingerprint and each change.
+// The indexes give the positions of the commits that have each ID, fingerprint and change.
 pub type History {
   pub readonly commits: List<Commit> = [],
   pub readonly reverted: Set<Id>,
   pub readonly has_refused: Bool,
+  by_id: Map<Id, List<Size>> = Map(),
   by_fingerprint: Map<Text, List<Size>> = Map(),
   by_change: Map<Change, List<Size>> = Map(),
 }
+  claim every commit in @commits {
+    every id in commit.reverts { @reverted.has(id) }
+  }
+  claim every at, commit in @commits {
+    if commit.id is some(id) { is_listed(@by_id, id, at) }
+  }
+  claim every id, positions in @by_id {
+    every at in positions { at < @commits.size and @commits[at].id == id }
+  }
   claim every at, commit in @commits { is_listed(@by_fingerprint, commit.patch.fingerprint, at) }
   claim every at, commit in @commits {
     every change, _ in commit.patch.changes { is_listed(@by_change, change, at) }
@@ -75,30 +95,41 @@ pub fn History.new(
   take reverted: Set<Id>,
   has_refused: Bool,
 ) -> History {
+  require commits.all(commit => commit.reverts.all(id => reverted.has(id)))
   claim identical(result.commits, commits) and identical(result.reverted, reverted)
   claim result.has_refused == has_refused
 
+  var by_id = Map<Id, List<Size>>()
   var by_fingerprint = Map<Text, List<Size>>(), by_change = Map<Change, List<Size>>()
   for at, commit in commits {
+    if commit.id is some(id) { by_id.get_or_insert(id, []).push(at) }
     by_fingerprint.get_or_insert(commit.patch.fingerprint, []).push(at)
     for change, _ in commit.patch.changes { by_change.get_or_insert(change, []).push(at) }
   }
 
-  History { commits, reverted, has_refused, by_fingerprint, by_change }
+  History { commits, reverted, has_refused, by_id, by_fingerprint, by_change }
 }
 
 pub spec fn History.is_undone(self, commit: Commit) -> Bool {
   any id in @reverted { commit.id == id }
 }
 
+// The commit reverts one that has the patch. It can have the patch too, since a move or a change of
+// indentation reads the same backwards.
+pub spec fn History.takes_out(self, commit: Commit, patch: Summary) -> Bool {
+  any other in @commits {
+    other.id is some(id) and commit.reverts.has(id) and has_patch(other.patch, patch)
+  }
+}
+
 // The commit belongs below the verdict, if that's the one that the patch gets.
 pub spec fn History.supports(self, verdict: Verdict, patch: Summary, commit: Commit) -> Bool {
   if @is_undone(commit) {
-    verdict == :reverted
-      and (commit.patch.fingerprint == patch.fingerprint or has_all(commit.patch, patch))
+    verdict == :reverted and has_patch(commit.patch, patch)
   } else {
-    (verdict == :applied and commit.patch.fingerprint == patch.fingerprint)
-      or (verdict == :likely and has_all(commit.patch, patch))
+    puts_in = not @takes_out(commit, patch)
+    (verdict == :applied and puts_in and commit.patch.fingerprint == patch.fingerprint)
+      or (verdict == :likely and puts_in and has_all(commit.patch, patch))
       or (verdict == :partly and has_some(commit.patch, patch))
   }
 }
@@ -107,14 +138,28 @@ fn History.stands(self, commit: Commit) -> Bool {
   not (commit.id is some(id) and @reverted.has(id))
 }
 
+fn History.with_id(self, id: Id) -> [Size] {
+  from self
+
+  if @by_id.get(id) is some(positions) { positions } else { [] }
+}
+
+fn History.reverts_patch(self, commit: Commit, patch: Summary) -> Bool {
+  claim result == @takes_out(commit, patch)
+
+  commit.reverts.any(id => @with_id(id).any(at => @commits[at].patch.has(patch)))
+}
+
 fn History.fits(self, verdict: Verdict, patch: Summary, commit: Commit) -> Bool {
   claim result == @supports(verdict, patch, commit)
 
   is_same = commit.patch.fingerprint == patch.fingerprint
   match verdict {
-    :applied => @stands(commit) and is_same
-    :likely => @stands(commit) and commit.patch.has_all_of(patch)
-    :reverted => not @stands(commit) and (is_same or commit.patch.has_all_of(patch))
+    :applied => @stands(commit) and is_same and not @reverts_patch(commit, patch)
+    :likely => {
+      @stands(commit) and commit.patch.has_all_of(patch) and not @reverts_patch(commit, patch)
+    }
+    :reverted => not @stands(commit) and commit.patch.has(patch)
     :partly => @stands(commit) and commit.patch.has_some_of(patch)
     :new | :unknown => false
   }
@@ -208,6 +253,11 @@ pub fn History.judge(self, patch: Summary) -> Finding {
     any commit in @commits {
       commit.patch.fingerprint == patch.fingerprint and not @is_undone(commit)
     }
+  }
+
+  // Nor is one closed for a commit that's followed by its revert alone, whatever that revert holds.
+  claim if @commits is [first, second] and first.id is some(id) and second.reverts.has(id) {
+    if has_patch(first.patch, patch) { result.verdict == :reverted }
   }
 
   // No patch is applied a second time because it was overlooked.

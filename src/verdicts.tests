@@ -4,7 +4,7 @@
 type Small = u8 where it <= 3
 type Several<T> = List<T> where it.size <= 4
 
-data Drawn { id: Small?, fingerprint: Small, changes: Several<Small> }
+data Drawn { id: Small?, fingerprint: Small, changes: Several<Small>, reverts: Several<Small> = [] }
 
 fn summary(fingerprint: u8, changes: [Small]) -> Summary {
   Summary {
@@ -15,13 +15,17 @@ fn summary(fingerprint: u8, changes: [Small]) -> Summary {
   }
 }
 
+fn ids_of(numbers: [Small]) -> List<Id> { numbers.map(id => List.filled(1, u8(id))) }
+
+// `reverted` is what the files that aren't among the commits revert.
 fn history_of(commits: [Drawn], reverted: [Small], has_refused: Bool = false) -> History {
   History(
     commits.map(drawn => Commit {
       id: drawn.id.map(id => List.filled(1, u8(id))),
       patch: summary(drawn.fingerprint, drawn.changes),
+      reverts: ids_of(drawn.reverts),
     }),
-    Set.of(reverted.map(id => List.filled(1, u8(id)))),
+    Set.of(ids_of(reverted) + commits.flat_map(drawn => ids_of(drawn.reverts))),
     has_refused,
   )
 }
@@ -36,19 +40,29 @@ fn found_in(commit: Drawn, patch: Drawn) -> List<Small> {
   found
 }
 
-fn model_verdicts(commit: Drawn, patch: Drawn, reverted: [Small]) -> List<Verdict> {
+// What the commit would make of the patch, if no commit reverted any other.
+fn matches(commit: Drawn, patch: Drawn) -> List<Verdict> {
   found = found_in(commit, patch)
-  is_same = commit.fingerprint == patch.fingerprint
-  has_all = found.size > 0 and found.size == patch.changes.size
-  if reverted.any(id => commit.id == id) {
-    return if is_same or has_all { [:reverted] } else { [] }
-  }
-
   var verdicts = List<Verdict>()
-  if is_same { verdicts.push(:applied) }
-  if has_all { verdicts.push(:likely) }
+  if commit.fingerprint == patch.fingerprint { verdicts.push(:applied) }
+  if found.size > 0 and found.size == patch.changes.size { verdicts.push(:likely) }
   if found.any(change => change != 0) { verdicts.push(:partly) }
   verdicts
+}
+
+fn model_verdicts(
+  commit: Drawn,
+  patch: Drawn,
+  commits: [Drawn],
+  reverted: [Small],
+) -> List<Verdict> {
+  holders = commits.filter(other => matches(other, patch).any(verdict => verdict != :partly))
+  if (reverted + commits.flat_map(other => other.reverts)).any(id => commit.id == id) {
+    return if holders.has(commit) { [:reverted] } else { [] }
+  }
+
+  reverts_holder = holders.any(other => commit.reverts.any(id => other.id == id))
+  matches(commit, patch).filter(verdict => verdict == :partly or not reverts_holder)
 }
 
 test "a patch gets the first verdict that fits, with all the commits that fit it" (
@@ -57,7 +71,7 @@ test "a patch gets the first verdict that fits, with all the commits that fit it
   reverted: Several<Small>,
   has_refused: Bool,
 ) {
-  fitted = commits.map(commit => model_verdicts(commit, patch, reverted))
+  fitted = commits.map(commit => model_verdicts(commit, patch, commits, reverted))
   in_order = [Verdict.applied, :likely, :reverted, :partly]
   last_resort = if has_refused { Verdict.unknown } else { :new }
   verdict = in_order.first_where(first => fitted.any(all => all.has(first))) else last_resort
@@ -89,4 +103,27 @@ test "blank lines count only if the commit has all the changes, or another of th
 test "some of the changes in an undone commit count for nothing" {
   history = history_of([Drawn { id: 1, fingerprint: 1, changes: [1] }], [1])
   expect history.judge(summary(2, [1, 2])) == Finding { verdict: :new }
+}
+
+test "a revert counts unless a commit that it reverts has the patch too" {
+  (undone, verdict) = each(
+    (Drawn { id: 1, fingerprint: 1, changes: [2] }, Verdict.reverted),
+    (Drawn { id: 1, fingerprint: 2, changes: [1, 2] }, Verdict.reverted),
+    (Drawn { id: 1, fingerprint: 2, changes: [2] }, Verdict.applied),
+  )
+
+  revert = Drawn { id: 2, fingerprint: 1, changes: [1], reverts: [3, 1] }
+  expect history_of([revert, undone], []).judge(summary(1, [1])).verdict == verdict
+  expect history_of([revert], []).judge(summary(1, [1])).verdict == :applied
+}
+
+test "a patch that reads the same backwards stays reverted when its revert is reverted" {
+  commit = Drawn { id: 1, fingerprint: 1, changes: [1] }
+  commits = [
+    commit,
+    Drawn { ..commit, id: 2, reverts: [1] },
+    Drawn { ..commit, id: 3, reverts: [2] },
+  ]
+  expect history_of(commits, []).judge(summary(1, [1]))
+    == Finding { verdict: :reverted, positions: [0, 1] }
 }
