@@ -492,3 +492,48 @@ test "a reverted patch is applied by the commit that brings it back, and no othe
     """
   expect_run(inbox, history, verdicts, [8, 4, 4, 0, 48])
 }
+
+// The reverted commit isn't seen to have the patch in the next two, but its revert is.
+const quoted_diff = "A test says:\n\n--- expected\n+++ actual\n@@ -1 +1 @@\n-10\n+20\n\nSo:\n"
+const stray = "this line looks like part of an edit, but belongs to no diff"
+
+fn quoting(quote: Str, sent: Str) -> Text { sent.replace_first("\n\n", "\n\n{quote}") }
+
+test "a refused commit's revert passes only for a patch that differs backwards" with scenarios {
+  inbox: Files = [("1.diff", use_tab), ("2.diff", say_old)]
+  history: Files = [
+    ("1", quoting(quoted_diff, mail("Use a tab", use_tab, 1))),
+    ("2", mail("Undo the tab", use_spaces, 2, reverts: 1)),
+    ("3", quoting(quoted_diff, mail("Say new", say_new, 3))),
+    ("4", mail("Say old", say_old, 4, reverts: 3)),
+  ]
+
+  verdicts = """
+    reverted: 1.diff
+      2: [PATCH] Undo the tab
+    applied: 2.diff
+      4: [PATCH] Say old
+    2 patches: 1 applied, 0 likely, 1 reverted, 0 partly, 0 new, 0 unknown
+    """
+  stderr = "patchprint: history/1: line 14: {stray}\npatchprint: history/3: line 14: {stray}\n"
+  expect_run(inbox, history, verdicts, [4, 2, 2, 0, 24], stderr, exit_code: 2)
+}
+
+test "a swap is reverted though the mail moves the other line, and its revert is applied"
+    with scenarios {
+  swap_back = diff("f", hunk(1, "-two\n one\n+two\n"))
+  inbox: Files = [("1.diff", diff("f", hunk(1, "+two\n one\n-two\n"))), ("2.diff", swap_back)]
+  history: Files = [
+    ("1", mail("Swap", diff("f", hunk(1, "-one\n two\n+one\n")), 1)),
+    ("2", mail("Swap back", swap_back, 2, reverts: 1)),
+  ]
+
+  verdicts = """
+    reverted: 1.diff
+      2: [PATCH] Swap back
+    applied: 2.diff
+      2: [PATCH] Swap back
+    2 patches: 1 applied, 0 likely, 1 reverted, 0 partly, 0 new, 0 unknown
+    """
+  expect_run(inbox, history, verdicts, [4, 0, 0, 0, 24])
+}
