@@ -1,6 +1,6 @@
 #!/bin/sh
 # Has git commit and revert many drawn edits, and runs the built program, $PROGRAM, on their mails.
-# None of them is in the tree, so each has to be `reverted`, whatever the edit was.
+# None of them is in the tree, so none may be `applied` or `likely`, whatever the edit was.
 set -eu
 command -v git > /dev/null || { echo "git isn't installed" > "$SKIP_FILE"; exit 0; }
 
@@ -13,7 +13,7 @@ git config user.email ann@example.org
 # Each edit has a file of its own. There are few different lines, so that many edits read the same
 # backwards.
 edits=150
-mkdir ../edited ../inbox
+mkdir ../edited ../inbox ../reworded
 awk -v edits=$edits '
 function below(limit) { seed = seed * 16807 % 2147483647; return seed % limit }
 function write(file) { for (at = 0; at < size; at++) print line[at] > file; close(file) }
@@ -44,15 +44,28 @@ for file in $(seq $edits); do
   cp "../edited/$file" "$file"
   git diff > "../inbox/$file"
   git diff -U1 > "../inbox/$file-short"
+  git diff --histogram > "../reworded/$file-histogram"
+  git diff --patience -U1 > "../reworded/$file-patience"
   git commit -qam "Edit $file"
   git revert --no-edit HEAD > /dev/null
 done
+
+# Judges the folder $1 by the history, and expects the exit code $2 and the totals $3.
+expect_totals() {
+  code=0
+  "$PROGRAM" "../$1" --history ../history > ../out 2> ../err || code=$?
+  [ "$code" = "$2" ] && grep -q "^[0-9]* patches: $3" ../out ||
+    { echo "$1, with '$options': exit code $code, and $(grep ' patches: ' ../out)"; exit 1; }
+}
 
 mails=$(ls ../inbox | wc -l)
 for options in '' '-p -U0'; do
   rm -rf ../history
   git format-patch -q $options -o ../history base
-  "$PROGRAM" ../inbox --history ../history > ../out
-  grep -qx "$mails patches: 0 applied, 0 likely, $mails reverted, 0 partly, 0 new, 0 unknown" ../out ||
-    { echo "with '$options': $(grep ' patches: ' ../out)"; exit 1; }
+  expect_totals inbox 0 "0 applied, 0 likely, $mails reverted, 0 partly, 0 new, 0 unknown"
+  expect_totals reworded 0 '0 applied, 0 likely,'
+
+  # A line in each edit's message gets its file refused.
+  sed -i '0,/^$/s//\nold mode 100644/' ../history/????-Edit-*
+  expect_totals inbox 2 '0 applied, 0 likely,'
 done
