@@ -1,6 +1,11 @@
 # Notes
 
 ## Open questions
+- **May a revert be set aside when the commit that it reverts isn't seen to have the patch?** The owner's
+  rule for reverts lets it count, but rule 15 doesn't: that commit may have been refused, or git may have
+  worded a swap of two lines otherwise than the mail. Rule 15 wins, just for a patch that only moves
+  lines or changes their blanks, as README.md says. The cost is that the mail of such a revert can itself
+  be `reverted`, if the reverted commit was refused or the mail's context has moved on.
 - **Does a plain diff from `/dev/null` to `b/f` create `f` or `b/f`?** Its text is the same for both.
   It creates `f`, unless the patch's other plain diffs show that it has no prefixes.
   The same goes for removing `a/f`. A plain diff from `a/f` to `b/f` always edits `f`.

@@ -19,6 +19,7 @@ fn summary(patch: Member, contents: [u8]) -> Summary {
     subject: subjects.of_mail(contents),
     fingerprint: patch.fingerprint,
     changes: verdicts.tally(fingerprints.changes_of(contents)),
+    only_moves: reverts.only_moves(contents),
   }
 }
 
@@ -31,11 +32,13 @@ pub fn of_inbox(folder: grants.Readable, found: Survey) -> List<Summary> {
   found.patches.map(patch => summary(patch, folder.read(patch.name)))
 }
 
-// A commit that was skipped or refused may still say what it reverts.
-fn reverted_by_others(folder: grants.Readable, found: Survey) -> List<Id> {
+data Others { reverted: List<Id> = [], refused: Set<Id> = Set() }
+
+// A commit that was skipped or refused may still give its ID, and say what it reverts.
+fn ids_in_others(folder: grants.Readable, found: Survey) -> Others {
   claim if succeeds {
     every reverts.ids_in(_) returned read_ids {
-      every id in read_ids.reverted { result.has(id) }
+      every id in read_ids.reverted { result.reverted.has(id) }
     }
   }
 
@@ -43,9 +46,11 @@ fn reverted_by_others(folder: grants.Readable, found: Survey) -> List<Id> {
   files = folder.list(".").filter(file => file.stat.kind == :file)
   names = Set.of(files.map(file => file.name))
 
-  var ids = List<Id>()
+  var others = Others {}
   for name in found.skipped {
-    if names.has(name) { ids.append(reverts.ids_in(folder.read(name)).reverted) }
+    if names.has(name) {
+      others.reverted.append(reverts.ids_in(folder.read(name)).reverted)
+    }
   }
 
   for refusal in found.refused {
@@ -53,10 +58,12 @@ fn reverted_by_others(folder: grants.Readable, found: Survey) -> List<Id> {
 
     // That it can't be read may be why it was refused, which the user is told.
     contents = folder.read(refusal.name) catch _ { continue }
-    ids.append(reverts.ids_in(contents).reverted)
+    ids = reverts.ids_in(contents)
+    others.reverted.extend(ids.reverted)
+    if ids.own is some(id) { others.refused.add(id) }
   }
 
-  ids
+  others
 }
 
 pub fn of_history(folder: grants.Readable, found: Survey) -> History {
@@ -74,7 +81,8 @@ pub fn of_history(folder: grants.Readable, found: Survey) -> History {
     }
   }
 
-  var commits = List<Commit>(), reverted = Set.of(reverted_by_others(folder, found))
+  others = ids_in_others(folder, found)
+  var commits = List<Commit>(), reverted = Set.of(others.reverted)
   for patch in found.patches {
     contents = folder.read(patch.name)
     ids = reverts.ids_in(contents)
@@ -82,5 +90,5 @@ pub fn of_history(folder: grants.Readable, found: Survey) -> History {
     commits.push(Commit { id: ids.own, patch: summary(patch, contents), reverts: ids.reverted })
   }
 
-  History(commits, reverted, not found.refused.is_empty())
+  History(commits, reverted, not found.refused.is_empty(), others.refused)
 }

@@ -6,7 +6,13 @@ import ./reverts { Id }
 pub type Verdict = applied | likely | reverted | partly | new | unknown
 
 // All that's needed of a mailed patch or a commit. `changes` says how often each one is made.
-pub data Summary { name: Text, subject: Text, fingerprint: Text, changes: Map<Change, Times> }
+pub data Summary {
+  name: Text,
+  subject: Text,
+  fingerprint: Text,
+  changes: Map<Change, Times>,
+  only_moves: Bool = false,  // It adds just the lines that it removes, apart from their blanks.
+}
 
 pub type Times = Int where it >= 1
 
@@ -72,6 +78,7 @@ pub type History {
   pub readonly commits: List<Commit> = [],
   pub readonly reverted: Set<Id>,
   pub readonly has_refused: Bool,
+  pub readonly refused_ids: Set<Id>,
   by_id: Map<Id, List<Size>> = Map(),
   by_fingerprint: Map<Text, List<Size>> = Map(),
   by_change: Map<Change, List<Size>> = Map(),
@@ -94,10 +101,11 @@ pub fn History.new(
   take commits: List<Commit>,
   take reverted: Set<Id>,
   has_refused: Bool,
+  take refused_ids: Set<Id> = Set(),
 ) -> History {
   require commits.all(commit => commit.reverts.all(id => reverted.has(id)))
   claim identical(result.commits, commits) and identical(result.reverted, reverted)
-  claim result.has_refused == has_refused
+  claim result.has_refused == has_refused and identical(result.refused_ids, refused_ids)
 
   var by_id = Map<Id, List<Size>>()
   var by_fingerprint = Map<Text, List<Size>>(), by_change = Map<Change, List<Size>>()
@@ -107,7 +115,7 @@ pub fn History.new(
     for change, _ in commit.patch.changes { by_change.get_or_insert(change, []).push(at) }
   }
 
-  History { commits, reverted, has_refused, by_id, by_fingerprint, by_change }
+  History { commits, reverted, has_refused, refused_ids, by_id, by_fingerprint, by_change }
 }
 
 pub spec fn History.is_undone(self, commit: Commit) -> Bool {
@@ -122,9 +130,23 @@ pub spec fn History.takes_out(self, commit: Commit, patch: Summary) -> Bool {
   }
 }
 
+// The same, where the reverted commit can't show that it has the patch. It was refused, or git
+// worded its move in another way. The revert then stands in for it.
+pub spec fn History.stands_in(self, commit: Commit, patch: Summary) -> Bool {
+  is_refused = any id in commit.reverts { @refused_ids.has(id) }
+  is_reworded = commit.patch.fingerprint != patch.fingerprint and any other in @commits {
+    other.id is some(id) and commit.reverts.has(id) and other.patch.only_moves
+  }
+
+  patch.only_moves
+    and has_patch(commit.patch, patch)
+    and (is_refused or is_reworded)
+    and not @takes_out(commit, patch)
+}
+
 // The commit belongs below the verdict, if that's the one that the patch gets.
 pub spec fn History.supports(self, verdict: Verdict, patch: Summary, commit: Commit) -> Bool {
-  if @is_undone(commit) {
+  if @is_undone(commit) or @stands_in(commit, patch) {
     verdict == :reverted and has_patch(commit.patch, patch)
   } else {
     puts_in = not @takes_out(commit, patch)
@@ -150,17 +172,26 @@ fn History.reverts_patch(self, commit: Commit, patch: Summary) -> Bool {
   commit.reverts.any(id => @with_id(id).any(at => @commits[at].patch.has(patch)))
 }
 
+fn History.is_stand_in(self, commit: Commit, patch: Summary) -> Bool {
+  claim result == @stands_in(commit, patch)
+
+  if not patch.only_moves { return false }
+  is_refused = commit.reverts.any(id => @refused_ids.has(id))
+  is_reworded = commit.patch.fingerprint != patch.fingerprint
+    and commit.reverts.any(id => @with_id(id).any(at => @commits[at].patch.only_moves))
+  (is_refused or is_reworded) and commit.patch.has(patch) and not @reverts_patch(commit, patch)
+}
+
 fn History.fits(self, verdict: Verdict, patch: Summary, commit: Commit) -> Bool {
   claim result == @supports(verdict, patch, commit)
 
   is_same = commit.patch.fingerprint == patch.fingerprint
+  stands = @stands(commit) and not @is_stand_in(commit, patch)
   match verdict {
-    :applied => @stands(commit) and is_same and not @reverts_patch(commit, patch)
-    :likely => {
-      @stands(commit) and commit.patch.has_all_of(patch) and not @reverts_patch(commit, patch)
-    }
-    :reverted => not @stands(commit) and commit.patch.has(patch)
-    :partly => @stands(commit) and commit.patch.has_some_of(patch)
+    :applied => stands and is_same and not @reverts_patch(commit, patch)
+    :likely => stands and commit.patch.has_all_of(patch) and not @reverts_patch(commit, patch)
+    :reverted => not stands and commit.patch.has(patch)
+    :partly => stands and commit.patch.has_some_of(patch)
     :new | :unknown => false
   }
 }

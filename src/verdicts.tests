@@ -4,29 +4,42 @@
 type Small = u8 where it <= 3
 type Several<T> = List<T> where it.size <= 4
 
-data Drawn { id: Small?, fingerprint: Small, changes: Several<Small>, reverts: Several<Small> = [] }
+data Drawn {
+  id: Small?,
+  fingerprint: Small,
+  changes: Several<Small>,
+  reverts: Several<Small> = [],
+  only_moves: Bool = false,
+}
 
-fn summary(fingerprint: u8, changes: [Small]) -> Summary {
+fn summary(fingerprint: u8, changes: [Small], only_moves: Bool = false) -> Summary {
   Summary {
     name: "p",
     subject: "",
     fingerprint: "{fingerprint}",
     changes: tally(changes.map(number => Change { digest: [number], is_blank: number == 0 })),
+    only_moves,
   }
 }
 
 fn ids_of(numbers: [Small]) -> List<Id> { numbers.map(id => List.filled(1, u8(id))) }
 
 // `reverted` is what the files that aren't among the commits revert.
-fn history_of(commits: [Drawn], reverted: [Small], has_refused: Bool = false) -> History {
+fn history_of(
+  commits: [Drawn],
+  reverted: [Small],
+  has_refused: Bool = false,
+  refused: [Small] = [],
+) -> History {
   History(
     commits.map(drawn => Commit {
       id: drawn.id.map(id => List.filled(1, u8(id))),
-      patch: summary(drawn.fingerprint, drawn.changes),
+      patch: summary(drawn.fingerprint, drawn.changes, drawn.only_moves),
       reverts: ids_of(drawn.reverts),
     }),
     Set.of(ids_of(reverted) + commits.flat_map(drawn => ids_of(drawn.reverts))),
     has_refused,
+    Set.of(ids_of(refused)),
   )
 }
 
@@ -55,14 +68,27 @@ fn model_verdicts(
   patch: Drawn,
   commits: [Drawn],
   reverted: [Small],
+  refused: [Small],
 ) -> List<Verdict> {
   holders = commits.filter(other => matches(other, patch).any(verdict => verdict != :partly))
   if (reverted + commits.flat_map(other => other.reverts)).any(id => commit.id == id) {
     return if holders.has(commit) { [:reverted] } else { [] }
   }
 
-  reverts_holder = holders.any(other => commit.reverts.any(id => other.id == id))
-  matches(commit, patch).filter(verdict => verdict == :partly or not reverts_holder)
+  targets = commits.filter(other => commit.reverts.any(id => other.id == id))
+  verdicts = matches(commit, patch)
+  if targets.any(target => holders.has(target)) {
+    return verdicts.filter(verdict => verdict == :partly)
+  }
+
+  if patch.only_moves and holders.has(commit) {
+    if refused.any(id => commit.reverts.has(id)) { return [:reverted] }
+    if targets.any(target => target.only_moves) and not verdicts.has(:applied) {
+      return [:reverted]
+    }
+  }
+
+  verdicts
 }
 
 test "a patch gets the first verdict that fits, with all the commits that fit it" (
@@ -70,14 +96,15 @@ test "a patch gets the first verdict that fits, with all the commits that fit it
   commits: Several<Drawn>,
   reverted: Several<Small>,
   has_refused: Bool,
+  refused: Several<Small>,
 ) {
-  fitted = commits.map(commit => model_verdicts(commit, patch, commits, reverted))
+  fitted = commits.map(commit => model_verdicts(commit, patch, commits, reverted, refused))
   in_order = [Verdict.applied, :likely, :reverted, :partly]
   last_resort = if has_refused { Verdict.unknown } else { :new }
   verdict = in_order.first_where(first => fitted.any(all => all.has(first))) else last_resort
 
-  history = history_of(commits, reverted, has_refused)
-  mailed = summary(patch.fingerprint, patch.changes)
+  history = history_of(commits, reverted, has_refused, refused)
+  mailed = summary(patch.fingerprint, patch.changes, patch.only_moves)
   finding = history.judge(mailed)
   expect finding.verdict == verdict
   expect finding.positions.map(at => Int(at))
