@@ -537,3 +537,64 @@ test "a swap is reverted though the mail moves the other line, and its revert is
     """
   expect_run(inbox, history, verdicts, [4, 0, 0, 0, 24])
 }
+
+fn index(name: Str) -> Text { "Index: {name}\n{"=".repeat(67)}\n" }
+
+const old_to_new = "@@ -1 +1 @@\n-old\n+new\n"
+
+const svn_logo = index("logo.png")
+  + "Cannot display: file marked as a binary type.\nsvn:mime-type = application/octet-stream\n"
+
+test "a patch that leaves out a file's diff is refused, and not applied" with scenarios {
+  svn = "{index("f")}--- f\t(revision 1)\n+++ f\t(working copy)\n{old_to_new}"
+  cvs = "{index("f")}RCS file: /cvs/p/f,v\nretrieving revision 1.1\ndiff -u -r1.1 f\n"
+    + "--- f\t6 Jan 2027 10:00:00 -0000\t1.1\n+++ f\t7 Jan 2027 10:00:00 -0000\n{old_to_new}"
+  hg_line = "diff -r 111111111111 -r 222222222222"
+  hg = "{hg_line} f\n--- a/f\tWed Jan 06 10:00:00 2027 +0000\n"
+    + "+++ b/f\tThu Jan 07 10:00:00 2027 +0000\n{old_to_new}"
+  inbox: Files = [
+    ("1-svn.diff", svn),
+    ("2-cvs.diff", cvs),
+    ("3-hg.diff", hg),
+    ("4-logo-last.diff", svn + svn_logo),
+    ("5-logo-first.diff", svn_logo + svn),
+    ("6-empty.diff", index("empty") + svn),
+    ("7-deleted.diff", svn + index("gone (deleted)")),
+    ("8-hg-logo.diff", "{hg}{hg_line} logo.png\nBinary file logo.png has changed\n"),
+  ]
+
+  verdicts = """
+    applied: 1-svn.diff
+      0001.patch: [PATCH] Say new
+    applied: 2-cvs.diff
+      0001.patch: [PATCH] Say new
+    applied: 3-hg.diff
+      0001.patch: [PATCH] Say new
+    3 patches: 3 applied, 0 likely, 0 reverted, 0 partly, 0 new, 0 unknown
+    """
+  stderr = """
+    patchprint: inbox/4-logo-last.diff: line 8: the patch doesn't say how this file changes
+    patchprint: inbox/5-logo-first.diff: line 1: the patch doesn't say how this file changes
+    patchprint: inbox/6-empty.diff: line 1: the patch doesn't say how this file changes
+    patchprint: inbox/7-deleted.diff: line 8: the patch doesn't say how this file changes
+    patchprint: inbox/8-hg-logo.diff: line 8: the patch doesn't say how this file changes
+
+    """
+  history: Files = [("0001.patch", mail("Say new", say_new))]
+  expect_run(inbox, history, verdicts, [4, 0, 0, 0, 24], stderr, exit_code: 2)
+}
+
+test "a message may quote what stands for a file's diff" with scenarios {
+  sent = mail("Say new", say_new)
+  quotes = "My last patch had:\n\n{svn_logo}\nand one had:\n\nBinary file logo.png has changed\n"
+  inbox: Files = [("1.diff", say_new), ("2.eml", quoting(quotes, sent))]
+  commit = quoting("Two builds gave:\n\nBinary files one/app and two/app differ\n", sent)
+  verdicts = """
+    applied: 1.diff
+      0001.patch: [PATCH] Say new
+    applied: 2.eml: [PATCH] Say new
+      0001.patch: [PATCH] Say new
+    2 patches: 2 applied, 0 likely, 0 reverted, 0 partly, 0 new, 0 unknown
+    """
+  expect_run(inbox, [("0001.patch", commit)], verdicts, [3, 0, 0, 0, 18])
+}
