@@ -36,6 +36,8 @@
 14. A patch that git wrote with `a/` and `b/` keeps the fingerprint that earlier releases gave it.
 15. A patch that's committed once and then undone by a plain `git revert` is never `applied` or `likely`
     against git's export of those two commits.
+16. No part of an edit is left out of a fingerprint without a warning, beyond the limits that README.md
+    gives.
 
 ## Other rules
 The owner has decided these:
@@ -100,7 +102,11 @@ The rest:
 - So is one whose binary data is malformed, or whose header promises changes that don't follow.
 - So is one that only mentions a change, as `git diff --submodule=log` does for a submodule, and
   `diff -r` does for a link or for a file that became a folder. The message, above its `---`, may
-  quote those lines.
+  quote those lines, and those of the next rule.
+- A file is refused, even if it has no diff at all, for diff's, Subversion's or Mercurial's notice of a
+  binary file, for Subversion's "Property changes on", and for an `Index:` line and its line of `=` that
+  have no diff. That diff has to come next, before any other `Index:`, though other text may come between.
+  It has to name the same path, though either name may lack the other's top folders.
 - A folder whose path has a line break is refused, with exit code 2.
 - After a failed check the groups or verdicts are still printed, with a warning, and the exit code is 1
   even if a file was also refused. If the module crashes or gives a malformed answer, none are printed.

@@ -37,6 +37,14 @@ CHANGE_NOTICE = re.compile(
     rb"|File .* is a [a-z ]{1,30} while file "
     rb"|Submodule .* ([0-9a-f]{4,64}\.\.|contains \w+ content)"
 )
+# So do Subversion and Mercurial. This matches a line joined to the next one.
+TOOL_NOTICE = re.compile(
+    rb"Cannot display: file marked as a binary type"
+    rb"|Property changes on: .*\n___"
+    rb"|Binary file .* has changed\r?\n"
+)
+# Subversion, CVS and quilt put these two lines above each file's diff.
+INDEX_LINES = re.compile(rb"Index: (.*?)\r?\n=+\r?$")
 BINARY_BLOCK = re.compile(rb"(literal|delta) \d+$")
 # A letter gives the number of bytes, and then there are five characters for each four of them.
 BINARY_DATA = re.compile(rb"[A-Za-z](?:[!-~]{5})+$")
@@ -256,6 +264,9 @@ class _Lines:
             return self._lines[at]
         return self.unfinished if at == len(self._lines) else b""
 
+    def peek_two(self, ahead=0):
+        return self.peek(ahead) + b"\n" + self.peek(ahead + 1)
+
     def take(self):
         """Returns the next line of a diff."""
         if self.at_end():
@@ -354,14 +365,50 @@ def _check_text(lines):
     """Refuses a line outside the files' diffs if skipping it could hide part of the edit."""
     if ANY_HUNK_HEADER.match(lines.peek()):
         raise lines.error("this hunk belongs to no file")
-    if BINARY_NOTICE.match(lines.peek()):
-        raise lines.error("the patch doesn't say how this binary file changes")
     if ENCODED_MAIL.match(lines.peek()):
         raise lines.error(UNDECODED)
 
 
 def _at_fragment(lines):
-    return DIFF_FRAGMENT.match(lines.peek() + b"\n" + lines.peek(1))
+    return DIFF_FRAGMENT.match(lines.peek_two())
+
+
+def _may_name(names, path):
+    """Says whether a diff's line has this path, though either may lack the other's top folders."""
+    names, path = (text.partition(b"\t")[0].strip(b'"\r') for text in (names, path))
+    unprefixed = names[2:] if names.startswith((b"a/", b"b/")) else names
+    return names != NO_FILE and (
+        b"/" + path + b" " in b"/" + names + b" " or path.endswith(b"/" + unprefixed)
+    )
+
+
+def _has_diff_below(lines, path):
+    """Says whether the next line, which is this path's Index line, is followed by its diff."""
+    ahead = 2
+    while lines.has(ahead) and not INDEX_LINES.match(lines.peek_two(ahead)):
+        line, next_line = lines.peek(ahead), lines.peek(ahead + 1)
+        if _are_file_names(line, next_line):
+            return any(_may_name(name, path) for name in _unmarked([line, next_line]))
+        if line.startswith(GIT_HEADER) and _may_name(line[len(GIT_HEADER):], path):
+            return True
+        ahead += 1
+    return False
+
+
+def _missing_diff(lines):
+    """Returns an error if the next line stands for a diff that the patch leaves out, or else None."""
+    if BINARY_NOTICE.match(lines.peek()):
+        return lines.error("the patch doesn't say how this binary file changes")
+    two_lines = lines.peek_two()
+    index = INDEX_LINES.match(two_lines)
+    if TOOL_NOTICE.match(two_lines) or (index and not _has_diff_below(lines, index[1])):
+        return lines.error(ONLY_MENTIONED)
+    return None
+
+
+def _notice(lines):
+    """Returns an error if the next line mentions a change, or else None."""
+    return lines.error(ONLY_MENTIONED) if CHANGE_NOTICE.match(lines.peek()) else None
 
 
 def _skip_text_after_diff(lines, is_binary):
@@ -384,8 +431,8 @@ def _skip_text_after_diff(lines, is_binary):
         if lines.at_end():
             return
         _check_text(lines)
-        if CHANGE_NOTICE.match(line):
-            raise lines.error(ONLY_MENTIONED)
+        if error := _missing_diff(lines) or _notice(lines):
+            raise error
         follows_empty_line = not lines.take_text()
 
 
@@ -565,7 +612,7 @@ def _in_order_of_name(files):
 def _read_files(patch):
     """Returns each file's diff. Raises BadPatch."""
     lines = _Lines(patch)
-    files, has_ended, fragment, notice = [], False, None, None
+    files, has_ended, fragment, notice, missing = [], False, None, None, None
     while not lines.at_end():
         if _at_file(lines):
             if has_ended:
@@ -575,16 +622,18 @@ def _read_files(patch):
             _check_text(lines)
             if not fragment and _at_fragment(lines):
                 fragment = lines.error(OUTSIDE_DIFF)
-            if not notice and CHANGE_NOTICE.match(lines.peek()):
-                notice = lines.error(ONLY_MENTIONED)
-            elif lines.peek() == b"---" and not files:
-                notice = None  # The message ends here, so it was only quoted.
+            missing, notice = missing or _missing_diff(lines), notice or _notice(lines)
+            if lines.peek() in (b"---", b"---\r") and not files:
+                missing = notice = None  # The message ends here, so they were only quoted.
             if NEXT_PATCH.match(lines.take_text()) and files:
                 has_ended = True
     if lines.unfinished.startswith((GIT_HEADER, b"@@")):
         raise lines.error("the patch is cut short")
-    if files and (fragment or notice):
-        raise fragment or notice
+
+    # The last line may be unfinished. A missing diff counts even if there's no other.
+    missing, notice = missing or _missing_diff(lines), notice or _notice(lines)
+    if missing or (files and (fragment or notice)):
+        raise missing or fragment or notice
     return _settle_prefixes(files)
 
 
