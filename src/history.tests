@@ -598,3 +598,37 @@ test "a message may quote what stands for a file's diff" with scenarios {
     """
   expect_run(inbox, [("0001.patch", commit)], verdicts, [3, 0, 0, 0, 18])
 }
+
+test "encoded mail is refused though its header is folded or has a comment" with scenarios {
+  start = "Subject: Two\nMIME-Version: 1.0\nContent-Transfer-Encoding:"
+  two = "--- a/f\n+++ b/f\n@@ -1 +1 @@\n-x = 1\n+x = 2\n"
+  parts = "Subject: Both\nMIME-Version: 1.0\nContent-Type: multipart/mixed; boundary=B\n\n"
+    + "--B\nContent-Type: text/plain\n\n{two}\n"
+    + "--B\nContent-Type: text/x-patch\nContent-Transfer-Encoding:\n base64\n\n"
+    + "LS0tIGEvZworKysgYi9nCkBAIC0xICsxIEBACi1nCitoCg==\n\n--B--\n"
+  inbox: Files = [
+    ("1-8bit.eml", "{start}\n 8bit\n\n{two}"),
+    ("2-folded.eml", "{start}\n quoted-printable\n\n{two.replace("=", "=3D")}"),
+    ("3-comment.eml", "{start} (by the list) quoted-printable\n\n{two.replace("=", "=3D")}"),
+    (
+      "4-base64.eml",
+      "{start}\n\tBASE64\n\nLS0tIGEvZgorKysgYi9mCkBAIC0xICsxIEBACi14ID0gMQoreCA9IDIK\n",
+    ),
+    ("5-part.eml", parts),
+  ]
+
+  verdicts = """
+    applied: 1-8bit.eml: Two
+      0001.patch: [PATCH] Two
+    1 patch: 1 applied, 0 likely, 0 reverted, 0 partly, 0 new, 0 unknown
+    """
+  stderr = """
+    patchprint: inbox/2-folded.eml: line 3: the mail has to be decoded first
+    patchprint: inbox/3-comment.eml: line 3: the mail has to be decoded first
+    patchprint: inbox/4-base64.eml: line 3: the mail has to be decoded first
+    patchprint: inbox/5-part.eml: line 16: the mail has to be decoded first
+
+    """
+  history: Files = [("0001.patch", mail("Two", "diff --git a/f b/f\n{two}"))]
+  expect_run(inbox, history, verdicts, [2, 0, 2, 0, 12], stderr, exit_code: 2)
+}
