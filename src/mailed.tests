@@ -433,3 +433,55 @@ test "a boundary means nothing in a mail that isn't multipart" {
   header = each("", "Content-Type: text/plain; boundary=cut\n")
   expect_twins("{headers}{header}\nIt had\n\n--cut\n{flowed_header}\n{message}{diff}", original)
 }
+
+// What RFC 5322 lets stand around a header's value.
+table Filler     | text: Str {
+  space          | " "
+  tab            | "\t"
+  fold           | "\n "
+  fold_by_tab    | "\n\t"
+  comment        | "(was base64)"
+  other_comment  | "(8bit)"
+  nested_comment | "(a (b) 7bit)"
+  escapes        | "(a \\) \\( \" \\\\)"
+  folded_comment | "(a\n quoted-printable)"
+}
+
+table Encoding     | text: Str          | needs_decoding: Bool {
+  seven_bit        | "7bit"             | false
+  eight_bit        | "8BIT"             | false
+  base64           | "base64"           | true
+  in_quotes        | "\"Base64\""       | true
+  quoted_printable | "Quoted-Printable" | true
+}
+
+fn encoding_header(before: [Filler], encoding: Encoding, after: [Filler]) -> Text {
+  name = each("Content-Transfer-Encoding:", "content-transfer-encoding :")
+  (start, end) = (before.map(filler => filler.text), after.map(filler => filler.text))
+  "{name}{start.join("")}{encoding.text}{end.join("")}\n"
+}
+
+test "a mail or any part is refused exactly when it's encoded, however its header is written" (
+  before: List<Filler>,
+  encoding: Encoding,
+  after: List<Filler>,
+  wrappers: List<Wrapper>,
+) {
+  header = encoding_header(before, encoding, after)
+  whole = nested("Content-Type: text/x-patch\n{header}\n{diff}", wrappers)
+  header_at = whole.find_bytes(header) else panic("the header is missing")
+  refusal = Answer.refused("line {lines_of(whole[..header_at]).size + 1}: {undecoded}")
+  expect fingerprints.of_patch(whole.replace("\n", each("\n", "\r\n")))
+    == if encoding.needs_decoding { refusal } else { fingerprints.of_patch(diff) }
+}
+
+test "so is a later mail, below a patch that's plain or flowed" (
+  before: List<Filler>,
+  encoding: Encoding,
+) {
+  first = each(original, flowed_mail(flowed_header))
+  later = "{from_line}Subject: More \n{encoding_header(before, encoding, [])}\nLS0t\n"
+  refusal = Answer.refused("line {lines_of(first).size + 3}: {undecoded}")
+  expect fingerprints.of_patch(first + later.replace("\n", each("\n", "\r\n")))
+    == if encoding.needs_decoding { refusal } else { fingerprints.of_patch(diff) }
+}
