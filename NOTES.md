@@ -86,6 +86,9 @@ The rest:
 - The parts of a multipart mail aren't decoded, and nor is a forwarded mail or a later one in the file.
   A diff in one whose own header says flowed, however deeply it's nested, gets the file refused. A
   flowed message beside a plain attachment doesn't.
+- A Content-Transfer-Encoding header of base64 or quoted-printable gets the file refused wherever it is
+  outside the diffs, even quoted without indentation in the message. It may be folded, and have quotes
+  and comments.
 - A line number in a reason is that of the saved file. For a wrapped line, it's where the line begins.
 - Every name in the folder is looked at, whatever its suffix. A subfolder, or a file with no unified
   diff, is named as skipped, and doesn't change the exit code.

@@ -29,7 +29,9 @@ SIGNATURE = re.compile(rb"-- ?$")
 FOOTER = re.compile(rb"--(?!- \S)")
 # Newer versions of git put this after the diffs, and some of its lines begin with a dash.
 RANGE_DIFF = re.compile(rb"Range-diff( against v\d+)?:$")
-ENCODED_MAIL = re.compile(rb"content-transfer-encoding:\s*(quoted-printable|base64)", re.IGNORECASE)
+ENCODING_HEADER = re.compile(rb"content-transfer-encoding[ \t]*:", re.IGNORECASE)
+ENCODED = re.compile(rb'\s*"?(quoted-printable|base64)', re.IGNORECASE)
+COMMENT_TOKEN = re.compile(rb"\\.?|[()]|[^\\()]+")
 BINARY_NOTICE = re.compile(rb"Binary files .* differ$")
 # diff and git put one of these in place of a change that they don't write out.
 CHANGE_NOTICE = re.compile(
@@ -150,6 +152,30 @@ class _ContentType:
         ]
 
 
+def _without_comments(value):
+    """A header's comments can hold others, and brackets that are escaped."""
+    depth, kept = 0, []
+    for token in COMMENT_TOKEN.findall(value):
+        if token == b"(":
+            depth += 1
+        elif not depth:
+            kept.append(token)
+        elif token == b")":
+            depth -= 1
+    return b"".join(kept)
+
+
+def _says_encoded(lines, at):
+    """Says whether a header begins at this line, and names quoted-printable or base64."""
+    name = ENCODING_HEADER.match(lines[at])
+    if not name:
+        return False
+    end = at + 1
+    while end < len(lines) and lines[end].startswith((b" ", b"\t")):
+        end += 1
+    return ENCODED.match(_without_comments(b"".join(lines[at:end])[name.end():])) is not None
+
+
 def _unflow(saved, has_delsp, cr):
     """Returns a flowed body's lines, and where each begins. `cr` is mail's CR, or is empty."""
     texts = [line.removesuffix(cr) for line in saved]
@@ -213,6 +239,10 @@ def _check_later_mails(saved, body):
     start = next((at for at in range(body, len(saved)) if MAIL_START.match(saved[at])), len(saved))
     for has_delsp in (True, False):
         _refuse_diff(saved, start, len(saved), has_delsp)
+    # Its header isn't flowed, and wouldn't be found once it was decoded with the first mail's body.
+    for at in range(start, len(saved)):
+        if _says_encoded(saved, at):
+            raise _error_at(at, UNDECODED)
 
 
 def _decode(saved, has_later_mail):
@@ -266,6 +296,9 @@ class _Lines:
 
     def peek_two(self, ahead=0):
         return self.peek(ahead) + b"\n" + self.peek(ahead + 1)
+
+    def says_encoded(self):
+        return _says_encoded(self._lines, self._at)
 
     def take(self):
         """Returns the next line of a diff."""
@@ -365,7 +398,7 @@ def _check_text(lines):
     """Refuses a line outside the files' diffs if skipping it could hide part of the edit."""
     if ANY_HUNK_HEADER.match(lines.peek()):
         raise lines.error("this hunk belongs to no file")
-    if ENCODED_MAIL.match(lines.peek()):
+    if lines.says_encoded():
         raise lines.error(UNDECODED)
 
 
