@@ -632,3 +632,23 @@ test "encoded mail is refused though its header is folded or has a comment" with
   history: Files = [("0001.patch", mail("Two", "diff --git a/f b/f\n{two}"))]
   expect_run(inbox, history, verdicts, [2, 0, 2, 0, 12], stderr, exit_code: 2)
 }
+
+test "a revert counts though its message quotes a diff above the ID" with scenarios {
+  revert = quoting(quoted_diff, mail("Revert \"Say new\"", say_old, 2, reverts: 1))
+  verdicts = """
+    reverted: 1.eml: [PATCH] Say new
+      0001.patch: [PATCH] Say new
+    1 patch: 0 applied, 0 likely, 1 reverted, 0 partly, 0 new, 0 unknown
+    """
+  inbox: Files = [("1.eml", mail("Say new", say_new))]
+  commit: (Text, Text) = ("0001.patch", mail("Say new", say_new, 1))
+  if each(false, true) {
+    // That's how -p exports it.
+    history: Files = [commit, ("0002.patch", revert.replace("---\n f | 2 +-\n", ""))]
+    expect_run(inbox, history, verdicts, [3, 0, 0, 0, 18])
+  } else {
+    stderr = "patchprint: history/0002.patch: line 15: {stray}\n"
+    history: Files = [commit, ("0002.patch", revert)]
+    expect_run(inbox, history, verdicts, [2, 0, 0, 0, 12], stderr, exit_code: 2)
+  }
+}
