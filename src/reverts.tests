@@ -104,3 +104,39 @@ test "a patch only moves lines if each file gets back what it loses" {
 
   expect only_moves(names + hunks) == expected
 }
+
+// What people paste into a message. A removed "--" looks like the message's end, and a removed "- "
+// like a signature.
+table Paste   | text: Str {
+  words       | "It broke a test:\n"
+  empty_line  | "\n"
+  test_output | "--- expected\n+++ actual\n@@ -1 +1 @@\n-10\n+20\n"
+  dashes      | "--- expected\n+++ actual\n@@ -1,3 +1,2 @@\n\n---\n-- \n+20\n"
+  unfinished  | "--- expected\n+++ actual\n@@ -1,9 +1,9 @@\n-10\n[...]\n"
+  only_names  | "--- expected\n+++ actual\n"
+  git_diff    | "diff --git a/g b/g\n--- a/g\n+++ b/g\n@@ -1 +1 @@\n-10\n+20\n"
+  git_line    | "diff --git a/g b/g\n"
+}
+
+fn pasted(pastes: [Paste]) -> Text { pastes.map(paste => paste.text).join("") }
+
+test "a revert's line counts anywhere in the message and nowhere else, whatever that quotes" (
+  above: List<Paste>,
+  below: List<Paste>,
+) {
+  // The commit's own diffs, with lines that could be taken for the message's end.
+  own = each(diff, "{diff.replace("-old", "---")}{diff}", "diff --git a/f b/f\nnew mode 100755\n")
+  (start, end) = ("{header}\n{pasted(above)}", pasted(below))
+  for stat in ["---\n f | 2 +-\n\n", "\n"] {
+    expect ids("{start}{revert}\n{end}{stat}{own}-- \n2.40.0\n") == reverts_other
+    expect ids("{start}{end}{stat}{own}{revert}\n-- \n{revert}\n---\n") == reverts_nothing
+  }
+
+  expect ids("{start}{end}---\n{revert}\n f | 2 +-\n\n{own}") == reverts_nothing
+}
+
+test "a quoted diff doesn't hide the revert of a commit that's empty or cut short" {
+  start = "{header}\n{each(Paste.test_output, Paste.dashes).text}\n"
+  expect ids("{start}{revert}\n{each("", "-- \n2.40.0\n", "---\n f | 2 +-\n")}") == reverts_other
+  expect ids("{start}-- \n{revert}\n") == reverts_nothing
+}
