@@ -127,7 +127,9 @@ With `--history`:
   count in "1 of 3 changes", and for `likely` and `reverted`.
 - A mode, a rename or the like is the same change whether or not the file's lines change too.
 - A commit's message is its subject, without the `[PATCH]`, and its text down to the last `---` above
-  its diff. A revert's ID has to be the same hex digits as the `From ` line's, and no more.
+  its last diff, not counting the lines of hunks. With no `---` it goes down to that diff. In a mail with
+  an ID, a diff with no `diff --git` line is taken for a quote.
+- A revert's ID has to be the same hex digits as the `From ` line's, and no more.
 - A commit that's undone stays undone if its revert is reverted. A revert in INBOX undoes nothing.
 - Of several Subject headers the first is shown, and an empty one is none. A tab that begins a folded
   line is shown as a space. An encoded word that's malformed, or isn't in UTF-8, is left as it is.

@@ -88,6 +88,23 @@ fn parse_hunk(lines: [[u8]]) -> Hunk? {
   }
 }
 
+// The lines that aren't in a hunk, without their LF. A damaged hunk's lines are among them.
+pub fn lines_outside_hunks(contents: [u8]) -> List<[u8]> {
+  lines = contents.split_inclusive('\n')
+  var outside = List<[u8]>(), at = 0
+  while at < lines.size {
+    if parse_hunk(lines[at..]) is some(hunk) {
+      at += hunk.lines.size
+    } else {
+      outside.push(whole_line(lines, at) else lines[at])
+    }
+
+    at += 1
+  }
+
+  outside
+}
+
 fn parse_plain(contents: [u8]) -> Patch {
   has_crlf = mail.has_crlf(contents)
   unix_contents = if has_crlf { contents.replace("\r\n", "\n") } else { copy contents }

@@ -58,9 +58,23 @@ fn is_commit(contents: [u8]) -> Bool {
     and not tag.words().any(word => word.has('/') and word.cut('/').0.to_int() == 0)
 }
 
+// The message may quote diffs, so it can go on as far as the last one. Git never writes a plain
+// diff, so in its exports that's a quote too, and the message can go on to the signature.
+fn above_last_diff(diffs: [u8], is_export: Bool) -> List<[u8]> {
+  var lines = patches.lines_outside_hunks(diffs)
+  last_diff = lines.find_last_where(line => {
+    line.starts_with("diff --git ") or (not is_export and line.starts_with("+++ "))
+  })
+
+  lines.truncate(last_diff else lines.find_where(line => line == "-- ") else lines.size)
+  lines
+}
+
 fn reverted_by(contents: [u8]) -> List<Id> {
-  above_diffs = contents[..mail.diffs_start(contents) else contents.size]
-  lines = above_diffs.split('\n').map(mail.without_cr)
+  start = mail.diffs_start(contents) else contents.size
+  diffs = contents[start..].replace("\r\n", "\n")
+  lines = contents[..start].split('\n').map(mail.without_cr)
+    + above_last_diff(diffs, own_id(contents) is not none)
 
   // The message may have a "---" of its own, so it's the last one that ends it.
   end = lines.find_last_where(line => line == "---") else lines.size
