@@ -377,3 +377,37 @@ test "anything else is refused as it arrives" {
     expect of_folder(grants.readable("inbox")) fails :bad_answer
   }
 }
+
+test "each way to create or remove a file has the known fingerprint, and filling or emptying another" {
+  (epoch, now) = ("1970-01-01 00:00:00.000000000 +0000", "2027-01-07 10:00:00.000000000 +0000")
+  (fresh, gone) = ("@@ -0,0 +1 @@\n+fresh\n", "@@ -1 +0,0 @@\n-old\n")
+  created = "663a5501d6312a86022b7936529f2b545ef1ea44"
+  removed = "f6c6bd69899a3832a8c82e9c1f5327c26847c7c7"
+  cases: List<(Text, Text, Text, Text)> = [
+    ("/dev/null", "b/n", fresh, created),
+    ("a/n\t{epoch}", "b/n\t{now}", fresh, created),
+    ("n\t(nonexistent)", "n\t(working copy)", fresh, created),
+    (
+      "b/n\t(nonexistent)",
+      "b/n\t(working copy)",
+      fresh,
+      "7b5e50fead6baeb65529e71a126666d277b117d5",
+    ),
+    ("n\t(revision 1)", "n\t(working copy)", fresh, "ae971263b4f18e55bef1f8afa76ec8eda359547e"),
+    ("a/f", "/dev/null", gone, removed),
+    ("a/f\t{now}", "/dev/null\t{epoch}", gone, removed),
+    (
+      "a/f\tWed Jan 06 10:00:00 2027 +0000",
+      "/dev/null\tThu Jan 01 00:00:00 1970 +0000",
+      gone,
+      removed,
+    ),
+    ("a/f\t{now}", "b/f\t{epoch}", gone, removed),
+    ("f\t(revision 1)", "f\t(nonexistent)", gone, removed),
+    ("a/f\t{now}", "b/f\t{now}", gone, "28ceefb46a666b8bfdc9a36f70c3aa1407563d3f"),
+  ]
+
+  for (from, to, hunk, expected) in cases {
+    expect fingerprint("--- {from}\n+++ {to}\n{hunk}") == expected
+  }
+}

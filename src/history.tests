@@ -652,3 +652,38 @@ test "a revert counts though its message quotes a diff above the ID" with scenar
     expect_run(inbox, history, verdicts, [2, 0, 0, 0, 12], stderr, exit_code: 2)
   }
 }
+
+test "a creation or removal gets its verdict however the missing file is written" with scenarios {
+  (epoch, now) = ("1970-01-01 00:00:00.000000000 +0000", "2027-01-07 10:00:00.000000000 +0000")
+  (fresh, gone) = ("@@ -0,0 +1 @@\n+fresh\n", "@@ -1 +0,0 @@\n-old\n")
+  inbox: Files = [
+    ("add-2-N.diff", "--- a/n\t{epoch}\n+++ b/n\t{now}\n{fresh}"),
+    ("add-3-svn.diff", "{index("n")}--- n\t(nonexistent)\n+++ n\t(working copy)\n{fresh}"),
+    ("add-in-b.diff", "{index("b/n")}--- b/n\t(nonexistent)\n+++ b/n\t(working copy)\n{fresh}"),
+    ("rm-2-dated.diff", "--- a/f\t{now}\n+++ /dev/null\t{epoch}\n{gone}"),
+    ("rm-5-svn.diff", "{index("f")}--- f\t(revision 1)\n+++ f\t(nonexistent)\n{gone}"),
+  ]
+
+  add_n = "diff --git a/n b/n\nnew file mode 100644\n--- /dev/null\n+++ b/n\n{fresh}"
+  remove_f = "diff --git a/f b/f\ndeleted file mode 100644\n--- a/f\n+++ /dev/null\n{gone}"
+  add_f = add_n.replace("a/n", "a/f").replace("b/n", "b/f").replace("fresh", "old")
+  history: Files = [
+    ("0001.patch", mail("Add n", add_n, 1)),
+    ("0002.patch", mail("Remove f", remove_f, 2)),
+    ("0003.patch", mail("Revert \"Remove f\"", add_f, 3, reverts: 2)),
+  ]
+
+  verdicts = """
+    likely: add-2-N.diff
+      0001.patch: [PATCH] Add n
+    likely: add-3-svn.diff
+      0001.patch: [PATCH] Add n
+    new: add-in-b.diff
+    reverted: rm-2-dated.diff
+      0002.patch: [PATCH] Remove f
+    reverted: rm-5-svn.diff
+      0002.patch: [PATCH] Remove f
+    5 patches: 0 applied, 2 likely, 2 reverted, 0 partly, 1 new, 0 unknown
+    """
+  expect_run(inbox, history, verdicts, [8, 0, 0, 0, 24])
+}
