@@ -151,6 +151,7 @@ const stamps = [
   ("\t1970-01-10 00:00:00.000000000 +0000", false),
   ("\tWed Jan  1 00:00:00 2020", false),
   ("\tThu Dec 31 00:00:00 1970", false),
+  ("\t11 Jan 1970 00:00:00 -0000\t1.1", false),
   ("\t(working copy)", false),
   ("\t1970-01-01 00:00:00.000000000 +0000", true),
   ("\t1970-01-01 14:00:00.000000000 +1400", true),
@@ -158,7 +159,11 @@ const stamps = [
   ("\tThu Jan  1 00:00:00 1970", true),
   ("\tThu Jan 01 01:00:00 1970 +0100", true),
   ("\tWed Dec 31 19:00:00 1969", true),
+  ("\t1970-01-01", true),
+  ("\t1 Jan 1970 00:00:00 -0000\t1.1", true),
+  ("\t31 Dec 1969 19:00:00 -0500", true),
   ("\t(nonexistent)", true),
+  ("\t(.../trunk/f)\t(nonexistent)", true),
 ]
 
 test "a time matters only if it says that the file is gone, and no line is left" {
@@ -176,6 +181,45 @@ test "a time matters only if it says that the file is gone, and no line is left"
     "--- a/f\n+++ b/f{stamp}\n{hunks}",
     "--- a/f{stamp}\n+++ b/f{other_stamp}\n{hunks}",
   ) == (leaves_lines or is_gone == is_other_gone)
+}
+
+fn edit_in(patch: Str) -> (Text, List<Change>) { (fingerprint(patch), changes_of(patch)) }
+
+test "a file is created or removed exactly when it's missing on one side, however that's written" {
+  (hunks, has_old_lines, has_new_lines) = each(
+    ("@@ -0,0 +1 @@\n+a\n\\ No newline\n", false, true),
+    ("@@ -1 +0,0 @@\n-a\n\\ No newline\n", true, false),
+    ("@@ -1 +1,2 @@\n+a\n\n", true, true),
+    ("@@ -1,2 +1 @@\n-a\n b\n", true, true),
+    ("@@ -1 +0,0 @@\n-a\n{second_hunk}", true, true),
+  )
+
+  (path, (a, b)) = (each("f", "a/f", "b/f", "my file"), each(("a/", "b/"), ("", "")))
+  for (old_stamp, is_old_gone) in stamps {
+    for (new_stamp, is_new_gone) in stamps {
+      from = if is_old_gone and not has_old_lines { "/dev/null" } else { "a/{path}" }
+      to = if is_new_gone and not has_new_lines { "/dev/null" } else { "b/{path}" }
+      expected = edit_in("--- {from}\n+++ {to}\n{hunks}")
+      expect edit_in("--- {a}{path}{old_stamp}\n+++ {b}{path}{new_stamp}\n{hunks}") == expected
+      expect edit_in("--- {from}{old_stamp}\n+++ {to}{new_stamp}\n{hunks}") == expected
+    }
+  }
+}
+
+test "Subversion's --git creates or removes a file as git does" {
+  (header, stamped, plain, hunk) = each(
+    ("new", "a/f\t(nonexistent)\n+++ b/f", "/dev/null\n+++ b/f", "@@ -0,0 +1 @@\n+a\n"),
+    ("deleted", "a/f\n+++ b/f\t(nonexistent)", "a/f\n+++ /dev/null", "@@ -1 +0,0 @@\n-a\n"),
+  )
+
+  start = "diff --git a/f b/f\n{header} file mode 100644\n--- "
+  expect edit_in("{start}{stamped}\n{hunk}") == edit_in("{start}{plain}\n{hunk}")
+}
+
+test "a file that's missing on both sides keeps its name" {
+  (from, to) = each(("a/f", "b/f"), ("/dev/null", "b/f"), ("a/f", "/dev/null"))
+  patch = "--- {from}\t(nonexistent)\n+++ {to}\t(nonexistent)\n@@ -0,0 +0,0 @@\n"
+  expect not are_same(patch, patch.replace("/f", "/g"))
 }
 
 test "text with no diff has no fingerprint" {
