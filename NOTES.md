@@ -6,12 +6,6 @@
   worded a swap of two lines otherwise than the mail. Rule 15 wins, just for a patch that only moves
   lines or changes their blanks, as README.md says. The cost is that the mail of such a revert can itself
   be `reverted`, if the reverted commit was refused or the mail's context has moved on.
-- **Does a plain diff from `/dev/null` to `b/f` create `f` or `b/f`?** Its text is the same for both.
-  It creates `f`, unless the patch's other plain diffs show that it has no prefixes.
-  The same goes for removing `a/f`. A plain diff from `a/f` to `b/f` always edits `f`.
-- **Should Subversion's "(nonexistent)" and `diff -N`'s date of 1970 count as `/dev/null`?** They don't,
-  with or without the prefixes. So a file that's created or removed that way doesn't match git's
-  commit, and a patch that does nothing else is `new`.
 
 ## Rules that must always hold
 1. A patch keeps its fingerprint when its hunks' line numbers move, when runs of spaces and tabs in
@@ -59,6 +53,11 @@ The owner has decided these:
   (`[PATCH 0/3]`). A mail with no diff has to have a `From ` line with an ID.
 - A plain diff from or to `/dev/null` is a creation or removal with mode 100644, with or without the
   prefixes. So against a commit with another mode it's only `partly`.
+- A plain diff from `/dev/null` to `b/f` creates `f`, unless the patch's other plain diffs show that it
+  has no prefixes. The same goes for removing `a/f`. A plain diff from `a/f` to `b/f` always edits `f`.
+- A date beside `/dev/null` never counts. Another name stands for `/dev/null` if it's marked
+  "(nonexistent)", or dated 1970-01-01 or the day before, and the hunks have no line on its side. The two
+  names still show whether there are prefixes. Filling or emptying a file is a different edit.
 
 The rest:
 - A fingerprint covers file names, modes, renames, copies and a missing final newline. It ignores the
@@ -69,8 +68,8 @@ The rest:
 - Names with `b/` and then `a/`, as `git diff -R` writes them, count as they're written.
 - Diffs with the same `+++` name count in their order. Under two names, as when one removes a file and
   another adds it, they're taken for different files.
-- The one time that counts is a `+++` line's date of 1970-01-01 or the day before, or Subversion's
-  "(nonexistent)", above hunks that leave no line. That's how removing a file differs from emptying it.
+- A missing file's date may be written as `1970-01-01`, `Thu Jan 1 00:00:00 1970` or `1 Jan 1970`. If both
+  names could stand for `/dev/null`, one stays a name.
 - A cover letter that holds a diff, as one from `--interdiff` does, is grouped as a patch.
 - Runs of spaces and tabs are collapsed in context lines too.
 - A binary file counts by its data, or by its `index` line if the patch leaves the data out.

@@ -50,11 +50,12 @@ INDEX_LINES = re.compile(rb"Index: (.*?)\r?\n=+\r?$")
 BINARY_BLOCK = re.compile(rb"(literal|delta) \d+$")
 # A letter gives the number of bytes, and then there are five characters for each four of them.
 BINARY_DATA = re.compile(rb"[A-Za-z](?:[!-~]{5})+$")
-# diff -N dates a removed file at the start of 1970, in local time. Subversion uses a word.
-REMOVED_FILE_TIME = re.compile(
-    rb"[^\t]*\t((1970-01-01|1969-12-31) "
+# diff -N dates a missing file at the start of 1970, in local time. Subversion uses a word.
+MISSING_FILE_TIME = re.compile(
+    rb"[^\t]*\t(1970-01-01|1969-12-31"
     rb"|Thu Jan [ 0]?1 \S+ 1970|Wed Dec 31 \S+ 1969"
-    rb"|\(nonexistent\))"
+    rb"|0?1 Jan 1970|31 Dec 1969"
+    rb"|(.*\t)?\(nonexistent\))"
 )
 # An empty file is added or removed with no hunks. These begin its ids, in SHA-1 and in SHA-256.
 EMPTY_FILE_IDS = re.compile(rb"index (0+\.\.(e69de29|473a0f4)|(e69de29|473a0f4)\w*\.\.0+$)")
@@ -358,8 +359,21 @@ def _read_hunk(lines):
     return body
 
 
-def _leaves_no_lines(hunks):
-    return not any(line.startswith((b" ", b"+")) for hunk in hunks for line in hunk)
+def _is_missing(name_line, hunks):
+    """Says whether a `---` or `+++` line marks its file as missing, and that side has no line."""
+    return MISSING_FILE_TIME.match(name_line) and not any(
+        line.startswith((b" ", name_line[:1])) for hunk in hunks for line in hunk
+    )
+
+
+def _with_no_file(names, name_lines, hunks):
+    """Puts /dev/null in place of a missing file's name, unless that would leave no name."""
+    old, new = names
+    if _is_missing(name_lines[1], hunks) and old != b"--- " + NO_FILE:
+        return [old, b"+++ " + NO_FILE]
+    if _is_missing(name_lines[0], hunks) and new != b"+++ " + NO_FILE:
+        return [b"--- " + NO_FILE, new]
+    return names
 
 
 def _read_binary_blocks(lines):
@@ -586,16 +600,13 @@ def _read_git_header(lines):
 
 
 def _read_unified_diff(lines):
-    """Returns the file's two names, its hunks, and whether its date says that it's removed."""
+    """Returns the file's `---` and `+++` lines, and its hunks."""
     name_lines = [lines.take(), lines.take()]
     hunks = [_read_hunk(lines)]
     while lines.peek().startswith(b"@@ -"):
         hunks.append(_read_hunk(lines))
     _check_end_of_hunks(lines)
-
-    # A tab sets off the file's time.
-    names = [line.partition(b"\t")[0] for line in name_lines]
-    return names, hunks, REMOVED_FILE_TIME.match(name_lines[1]) and _leaves_no_lines(hunks)
+    return name_lines, hunks
 
 
 def _read_file(lines):
@@ -605,17 +616,18 @@ def _read_file(lines):
         git_line = lines.take()
         headers, blob_ids, promises_changes = _read_git_header(lines)
 
-    names, hunks, is_removed, is_binary = [], [], False, False
+    name_lines, hunks, is_binary = [], [], False
     if _at_file_names(lines):
-        names, hunks, is_removed = _read_unified_diff(lines)
+        name_lines, hunks = _read_unified_diff(lines)
+    names = [line.partition(b"\t")[0] for line in name_lines]  # A tab sets off the file's time.
     git_line, names, was_bare = _add_prefixes(git_line, headers, names)
 
     if hunks:
+        # This comes second, since it takes both names to show whether they have prefixes.
+        names = _with_no_file(names, name_lines, hunks)
         if headers and not _has_same_names(git_line, names):
             # Git's header may be all of one file's diff, and these the hunks of another.
             headers.append(git_line)
-        if is_removed:
-            headers.append(b"removed")
     elif lines.peek() == b"GIT binary patch":
         headers.extend(_read_binary_blocks(lines))
         is_binary = True

@@ -75,7 +75,8 @@ test "a plain diff creates or removes a file as git does" {
 test "removing a file is one more change than emptying it" {
   emptied = "{names}@@ -1 +0,0 @@\n-old\n"
   removed = changes_of(emptied.replace("b/f", "b/f\t1970-01-01 00:00:00"))
-  expect removed.size == 2 and removed[..1] == changes_of(emptied)
+  expect removed.size == 2 and changes_of(emptied).size == 1
+  expect removed == changes_of(emptied.replace("b/f", "/dev/null"))
 }
 
 test "a patch that's refused has no list of changes" {

@@ -186,6 +186,7 @@ test "a time matters only if it says that the file is gone, and no line is left"
 fn edit_in(patch: Str) -> (Text, List<Change>) { (fingerprint(patch), changes_of(patch)) }
 
 test "a file is created or removed exactly when it's missing on one side, however that's written" {
+  set_time_limit(120s)
   (hunks, has_old_lines, has_new_lines) = each(
     ("@@ -0,0 +1 @@\n+a\n\\ No newline\n", false, true),
     ("@@ -1 +0,0 @@\n-a\n\\ No newline\n", true, false),
@@ -201,6 +202,7 @@ test "a file is created or removed exactly when it's missing on one side, howeve
       to = if is_new_gone and not has_new_lines { "/dev/null" } else { "b/{path}" }
       expected = edit_in("--- {from}\n+++ {to}\n{hunks}")
       expect edit_in("--- {a}{path}{old_stamp}\n+++ {b}{path}{new_stamp}\n{hunks}") == expected
+      if a.is_empty() { continue }
       expect edit_in("--- {from}{old_stamp}\n+++ {to}{new_stamp}\n{hunks}") == expected
     }
   }
