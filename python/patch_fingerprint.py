@@ -295,9 +295,6 @@ class _Lines:
             return self._lines[at]
         return self.unfinished if at == len(self._lines) else b""
 
-    def peek_two(self, ahead=0):
-        return self.peek(ahead) + b"\n" + self.peek(ahead + 1)
-
     def says_encoded(self):
         return _says_encoded(self._lines, self._at)
 
@@ -417,7 +414,7 @@ def _check_text(lines):
 
 
 def _at_fragment(lines):
-    return DIFF_FRAGMENT.match(lines.peek_two())
+    return DIFF_FRAGMENT.match(lines.peek() + b"\n" + lines.peek(1))
 
 
 def _may_name(names, path):
@@ -432,8 +429,10 @@ def _may_name(names, path):
 def _has_diff_below(lines, path):
     """Says whether the next line, which is this path's Index line, is followed by its diff."""
     ahead = 2
-    while lines.has(ahead) and not INDEX_LINES.match(lines.peek_two(ahead)):
+    while lines.has(ahead):
         line, next_line = lines.peek(ahead), lines.peek(ahead + 1)
+        if INDEX_LINES.match(line + b"\n" + next_line):
+            return False
         if _are_file_names(line, next_line):
             return any(_may_name(name, path) for name in _unmarked([line, next_line]))
         if line.startswith(GIT_HEADER) and _may_name(line[len(GIT_HEADER):], path):
@@ -444,9 +443,12 @@ def _has_diff_below(lines, path):
 
 def _missing_diff(lines):
     """Returns an error if the next line stands for a diff that the patch leaves out, or else None."""
-    if BINARY_NOTICE.match(lines.peek()):
+    line = lines.peek()
+    if not line.startswith((b"Binary ", b"Cannot ", b"Property ", b"Index: ")):
+        return None  # Most lines end here, and the checks read each often.
+    if BINARY_NOTICE.match(line):
         return lines.error("the patch doesn't say how this binary file changes")
-    two_lines = lines.peek_two()
+    two_lines = line + b"\n" + lines.peek(1)
     index = INDEX_LINES.match(two_lines)
     if TOOL_NOTICE.match(two_lines) or (index and not _has_diff_below(lines, index[1])):
         return lines.error(ONLY_MENTIONED)
@@ -668,15 +670,17 @@ def _read_files(patch):
             if not fragment and _at_fragment(lines):
                 fragment = lines.error(OUTSIDE_DIFF)
             missing, notice = missing or _missing_diff(lines), notice or _notice(lines)
-            if lines.peek() in (b"---", b"---\r") and not files:
+            line = lines.take_text()
+            if files:
+                has_ended = has_ended or NEXT_PATCH.match(line)
+            elif line in (b"---", b"---\r"):
                 missing = notice = None  # The message ends here, so they were only quoted.
-            if NEXT_PATCH.match(lines.take_text()) and files:
-                has_ended = True
     if lines.unfinished.startswith((GIT_HEADER, b"@@")):
         raise lines.error("the patch is cut short")
+    if lines.unfinished:
+        missing, notice = missing or _missing_diff(lines), notice or _notice(lines)
 
-    # The last line may be unfinished. A missing diff counts even if there's no other.
-    missing, notice = missing or _missing_diff(lines), notice or _notice(lines)
+    # A missing diff counts even if the file has no other.
     if missing or (files and (fragment or notice)):
         raise missing or fragment or notice
     return _settle_prefixes(files)
