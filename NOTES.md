@@ -5,7 +5,9 @@
   rule for reverts lets it count, but rule 15 doesn't: that commit may have been refused, or git may have
   worded a swap of two lines otherwise than the mail. Rule 15 wins, just for a patch that only moves
   lines or changes their blanks, as README.md says. The cost is that the mail of such a revert can itself
-  be `reverted`, if the reverted commit was refused or the mail's context has moved on.
+  be `reverted`, if the reverted commit was refused or the mail's context has moved on. Two cases are left:
+  a swap that's worded otherwise can still be `applied` if the mail and the history are both `-U0`, or
+  `likely` if its commit made other changes too, since it then looks just like the mail of the revert.
 
 ## Rules that must always hold
 1. A patch keeps its fingerprint when its hunks' line numbers move, when runs of spaces and tabs in
