@@ -3,6 +3,7 @@ import codec
 import grants
 import sha256
 import ./fingerprints { Fingerprinter }
+import ./helpers { fingerprint }
 import ./patches { Hunk }
 
 const sample = """
@@ -64,9 +65,8 @@ StandIn is Fingerprinter {
 }
 
 fn checks_of(contents: [u8]) -> Checks {
-  :fingerprint(fingerprint) = fingerprints.of_patch(contents) else panic("there's no fingerprint")
   var checks = Checks()
-  checks.check_patch("p", contents, fingerprint)
+  checks.check_patch("p", contents, fingerprint(contents))
   checks
 }
 

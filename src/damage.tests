@@ -1,6 +1,7 @@
 // Damages each line of each kind of diff, in each of many ways, and tries the real Python module on
 // the result. It has to refuse the patch, or else count all that's left of the edit and no more.
 import ./fingerprints
+import ./helpers { fingerprint }
 
 const hunks = """
   diff --git a/f b/f
@@ -213,9 +214,7 @@ test "whichever two kinds of diff are side by side, each counts with its own fil
   first = each(diffs)
   second = each(diffs)
   for (one, other) in [("p", "q"), ("r", "q"), ("p", "r")] {
-    patch = "{elsewhere(first, one)}\n{elsewhere(second, other)}\n"
-    :fingerprint(text) = fingerprints.of_patch(patch) else panic("it was refused")
-    prints.add(text)
+    prints.add(fingerprint("{elsewhere(first, one)}\n{elsewhere(second, other)}\n"))
   }
 
   expect prints.size == 3

@@ -1,13 +1,8 @@
 // Tries the real Python module on every byte that a line can hold. Generated patches would seldom
 // bring together the two lines that a faulty module confuses.
-import ./fingerprints
+import ./helpers { fingerprint }
 
 const marks = [" ", "-", "+"]
-
-fn fingerprint(patch: [u8]) -> Text {
-  :fingerprint(text) = fingerprints.of_patch(patch) else panic("the patch has no fingerprint")
-  text
-}
 
 fn patch_with_line(mark: Str, text: [u8]) -> List<u8> {
   old_count = if mark == "+" { 0 } else { 1 }

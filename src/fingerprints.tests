@@ -1,19 +1,13 @@
 // These tests call the real Python module, unless they give the port a fake.
 import grants
 import sim
+import ./helpers { are_same, fingerprint, stray, unsaid }
 
 const inbox = embed "../testdata/inbox/"
 const names = "--- a/f.c\n+++ b/f.c\n"
 const first_hunk = "@@ -1,2 +1,2 @@\n keep\n-old line\n+new line\n"
 const second_hunk = "@@ -20,0 +21 @@\n+last\n"
 const diff = "{names}{first_hunk}{second_hunk}"
-
-fn fingerprint(patch: [u8]) -> Text {
-  :fingerprint(text) = of_patch(patch) else panic("the patch has no fingerprint")
-  text
-}
-
-fn are_same(a: [u8], b: [u8]) -> Bool { fingerprint(a) == fingerprint(b) }
 
 test "the mail around a diff is ignored" {
   mail = "From: Ann\nSubject: [PATCH] Mend f\n\n--- Why\n- a list\n---\n f.c | 3 ++-\n\n"
@@ -243,8 +237,6 @@ test "a hunk that goes on past its counts is refused" {
     == :refused("line 10: the hunk doesn't match the counts in its header")
 }
 
-const stray = "this line looks like part of an edit, but belongs to no diff"
-
 test "an added or removed line that's outside every hunk is refused" {
   (rest, line_number) = each(
     ("--more\n", 9),
@@ -334,8 +326,6 @@ test "what can't be read in full is refused, and not fingerprinted in part" {
 
   expect of_patch(patch) == :refused(reason)
 }
-
-const unsaid = "the patch doesn't say how this file changes"
 
 test "a change that's only mentioned beside the diffs is refused" {
   notice = each(

@@ -3,7 +3,9 @@
 import glue
 import server/scenarios { CommandResult, run_command, start_command }
 import ./fingerprints { Entry, Fingerprinter }
+import ./helpers { stray }
 import ./main
+import ./samples { return_two, without_prefixes }
 
 // The patched files have twenty lines, from "say one" to "say twenty".
 const numbers = "one two three four five six seven eight nine ten eleven twelve thirteen fourteen"
@@ -346,22 +348,22 @@ test "verdicts that nobody reads are reported" with scenarios {
   })
 }
 
-// The next four are the cases that came with the request to match patches without a/ and b/.
-fn bare(patch: Str) -> Text { patch.replace("a/", "").replace("b/", "") }
-
-const return_two = "@@ -1,4 +1,4 @@\n int f(void)\n \{\n-\treturn 1;\n+\treturn 2;\n }\n"
 const returns_two = mail("Return two", diff("src/f.c", return_two), 1)
 const says_y = mail("Say y", diff("doc/g", "@@ -1 +1 @@\n-x\n+y\n"), 3)
 const says_x = mail("Revert \"Say y\"", diff("doc/g", "@@ -1 +1 @@\n-y\n+x\n"), 4, reverts: 3)
 
 test "a patch without the prefixes gets its verdict, in either folder" with scenarios {
   digit = mail("Use a digit", diff("list", hunk(1, " one\n two\n-three\n+3\n four\n five\n")), 2)
-  inbox: Files = [("1.eml", bare(returns_two)), ("2.eml", bare(digit)), ("3.eml", says_y)]
+  inbox: Files = [
+    ("1.eml", without_prefixes(returns_two)),
+    ("2.eml", without_prefixes(digit)),
+    ("3.eml", says_y),
+  ]
   history: Files = [
     ("0001.patch", returns_two),
     ("0002.patch", digit.replace(" one", " zero")),
-    ("0003.patch", bare(says_y)),
-    ("0004.patch", bare(says_x)),
+    ("0003.patch", without_prefixes(says_y)),
+    ("0004.patch", without_prefixes(says_x)),
   ]
 
   verdicts = """
@@ -397,7 +399,11 @@ test "a plain diff from or to /dev/null has mode 100644 without the prefixes too
   notes = "--- /dev/null\n+++ b/doc/notes\n@@ -0,0 +1 @@\n+new\n"
   script = "--- /dev/null\n+++ b/run\n@@ -0,0 +1 @@\n+go\n"
   list = "--- a/list\n+++ /dev/null\n@@ -1 +0,0 @@\n-old\n"
-  inbox: Files = [("1.diff", bare(notes)), ("2.diff", bare(script)), ("3.diff", bare(list))]
+  inbox: Files = [
+    ("1.diff", without_prefixes(notes)),
+    ("2.diff", without_prefixes(script)),
+    ("3.diff", without_prefixes(list)),
+  ]
   history: Files = [
     (
       "0001.patch",
@@ -423,11 +429,11 @@ test "a plain diff from or to /dev/null has mode 100644 without the prefixes too
 }
 
 test "a patch without the prefixes can be flowed, or have a refused revert" with scenarios {
-  flowed = bare(returns_two)
+  flowed = without_prefixes(returns_two)
     .replace("two\n\n", "two\nContent-Type: text/plain; format=flowed\n\n")
     .replace("\n ", "\n  ")
     .replace("--git ", "--git \n")
-  inbox: Files = [("1.eml", flowed.replace("\n", "\r\n")), ("2.eml", bare(says_y))]
+  inbox: Files = [("1.eml", flowed.replace("\n", "\r\n")), ("2.eml", without_prefixes(says_y))]
   history: Files = [
     ("0001.patch", returns_two),
     ("0002.patch", says_y),
@@ -495,7 +501,6 @@ test "a reverted patch is applied by the commit that brings it back, and no othe
 
 // The reverted commit isn't seen to have the patch in the next two, but its revert is.
 const quoted_diff = "A test says:\n\n--- expected\n+++ actual\n@@ -1 +1 @@\n-10\n+20\n\nSo:\n"
-const stray = "this line looks like part of an edit, but belongs to no diff"
 
 fn quoting(quote: Str, sent: Str) -> Text { sent.replace_first("\n\n", "\n\n{quote}") }
 

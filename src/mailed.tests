@@ -1,8 +1,8 @@
 // Tries the real Python module and the checks on patches as mail programs save them.
-import ./checks { Checks }
 import ./damage
 import ./fingerprints { Answer }
-import ./model { Few }
+import ./helpers { Few, expect_checks_pass, undecoded }
+import ./model
 
 const from_line = "From 4291598b4b350a3a1f345a9defb14f39465a0263 Mon Sep 17 00:00:00 2001\n"
 const headers = "From: A <a@example.org>\nSubject: [PATCH] Shout three\n"
@@ -15,24 +15,10 @@ const signature = "-- \n2.39.5\n\n"
 const mail = "{headers}\n{message}{diff}{signature}"
 const original = "{from_line}{mail}"
 
-// The module's answer and, if that's a fingerprint, the report on its checks.
-fn outcome(contents: [u8]) -> (Answer, Text) {
-  answer = fingerprints.of_patch(contents)
-  var found = Checks()
-  match answer {
-    :fingerprint(text) => found.check_patch("p", contents, text)
-    :no_diff => found.check_skipped("p", contents)
-    :refused(_) => {}
-  }
-
-  expect found.failures == []
-  (answer, found.report())
-}
-
 fn expect_twins(saved: [u8], plain: [u8]) {
-  expected = outcome(plain)
+  expected = expect_checks_pass(plain)
   expect expected.0 is :fingerprint(_)
-  expect outcome(saved) == expected
+  expect expect_checks_pass(saved) == expected
   expect fingerprints.changes_of(saved) == fingerprints.changes_of(plain)
 }
 
@@ -236,7 +222,7 @@ test "a damaged patch gets the same answer when it's flowed, with the saved file
   mailer: Mailer,
 ) {
   body = lines_of(model.damaged(ended(diff_lines(diffs), "\n"), insertions, none))
-  var expected = outcome(ended(body, "\n"))
+  var expected = expect_checks_pass(ended(body, "\n"))
   if expected.0 is :refused(text) {
     (place, some(reason)) = text.cut(':') else panic("there's no line number")
     number = place.trim_prefix("line ").to_int() else panic("there's no line number")
@@ -244,7 +230,7 @@ test "a damaged patch gets the same answer when it's flowed, with the saved file
     expected.0 = :refused("line {saved_number}:{reason}")
   }
 
-  expect outcome(mailer.send(body)) == expected
+  expect expect_checks_pass(mailer.send(body)) == expected
 }
 
 test "a flowed mail that's cut inside its last changed line is refused" (mailer: Mailer) {
@@ -278,7 +264,7 @@ test "the module and the checks agree on any body that's said to be flowed" (
 
   var body = ended(lines, each("\n", "\r\n"))
   if size is some(kept) { body.truncate(kept) }
-  _ = outcome(concat([each(flowed_header, delsp_header), "\n", body]))
+  _ = expect_checks_pass(concat([each(flowed_header, delsp_header), "\n", body]))
 }
 
 test "a signature's line is joined to nothing, unless it was stuffed" {
@@ -321,8 +307,6 @@ test "only the mail's own Content-Type says that it's flowed" {
   expect_twins(saved, diff)
   expect_twins(with_crlf(saved), diff)
 }
-
-const undecoded = "the mail has to be decoded first"
 
 const multipart_start = "{from_line}{headers}MIME-Version: 1.0\n"
   + "Content-Type: multipart/mixed; boundary=\"cut\"\n\n--cut\n{flowed_header}\n"

@@ -1,6 +1,6 @@
 // Tries the real Python module on patches from tools that can name a file and leave out its diff.
 import ./fingerprints { Answer }
-import ./model { Few }
+import ./helpers { Few }
 
 // Some of these end as others do.
 table Name | path: Str {

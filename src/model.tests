@@ -1,6 +1,6 @@
 // Tries the real Python module on generated patches, against a plain model of "the same edit".
-import ./checks { Checks }
 import ./fingerprints
+import ./helpers { Few, are_same, expect_checks_pass }
 import ./patches
 
 // There are few words, so that two lines often nearly match. Some look like parts of a diff.
@@ -23,8 +23,6 @@ table Mark | text: Str {
   removed  | "-"
   added    | "+"
 }
-
-pub type Few<T> = List<T> where 1 <= it.size <= 3
 
 data Line { mark: Mark, pieces: List<Piece> }
 data Hunk { start: u16, lines: Few<Line> }
@@ -79,12 +77,7 @@ fn edit_of(files: [File]) -> List<List<Diff>> {
   })
 }
 
-fn fingerprint(files: [File]) -> Text {
-  :fingerprint(text) = fingerprints.of_patch(patch_text(files)) else panic("it was refused")
-  text
-}
-
-type Change =
+type Alteration =
   | move(u16)
   | swap_hunks
   | swap_lines
@@ -95,11 +88,11 @@ type Change =
   | insert(Piece)
 
 // Two patches that are generated apart are hardly ever close, so the second is made from the first.
-fn changed(take files: List<File>, change: Change, at: Size) -> List<File> {
+fn altered(take files: List<File>, alteration: Alteration, at: Size) -> List<File> {
   edit file = files[at % files.size]
   hunk_at = at % file.hunks.size
   line_at = at % file.hunks[hunk_at].lines.size
-  match change {
+  match alteration {
     :move(start) => file.hunks[hunk_at].start = start
     :swap_hunks => file.hunks.swap(0, hunk_at)
     :swap_lines => file.hunks[hunk_at].lines.swap(0, line_at)
@@ -118,12 +111,12 @@ fn changed(take files: List<File>, change: Change, at: Size) -> List<File> {
 
 test "two patches share a fingerprint exactly when they're the same edit" (
   files: Few<File>,
-  changes: Few<(Change, u8)>,
+  alterations: Few<(Alteration, u8)>,
 ) {
   var others: List<File> = files
-  for (change, at) in changes {
-    others = changed(others, change, at)
-    expect (fingerprint(files) == fingerprint(others)) == (edit_of(files) == edit_of(others))
+  for (alteration, at) in alterations {
+    others = altered(others, alteration, at)
+    expect are_same(patch_text(files), patch_text(others)) == (edit_of(files) == edit_of(others))
   }
 }
 
@@ -143,10 +136,10 @@ fn runs_of(files: [File]) -> List<(Name, Name, List<List<u8>>)> {
 
 test "two changes are equal exactly when they're the same lines in the same file" (
   files: Few<File>,
-  changes: Few<(Change, u8)>,
+  alterations: Few<(Alteration, u8)>,
 ) {
   var others: List<File> = files
-  for (change, at) in changes { others = changed(others, change, at) }
+  for (alteration, at) in alterations { others = altered(others, alteration, at) }
 
   runs = runs_of(files) + runs_of(others)
   found = fingerprints.changes_of(patch_text(files)) + fingerprints.changes_of(patch_text(others))
@@ -157,21 +150,9 @@ test "two changes are equal exactly when they're the same lines in the same file
   }
 }
 
-// Returns the failures of the command's own checks.
-fn failures(contents: [u8]) -> List<checks.Failure> {
-  var found = Checks()
-  match fingerprints.of_patch(contents) {
-    :fingerprint(text) => found.check_patch("p", contents, text)
-    :no_diff => found.check_skipped("p", contents)
-    :refused(_) => {}
-  }
-
-  found.failures
-}
-
 test "the module passes the checks on any patch" (files: Few<File>, has_crlf: Bool) {
   text = patch_text(files)
-  expect failures(if has_crlf { text.replace("\n", "\r\n") } else { text }) == []
+  _ = expect_checks_pass(if has_crlf { text.replace("\n", "\r\n") } else { text })
 }
 
 // Between them, these lines make whole patches and most kinds of damaged ones.
@@ -214,7 +195,7 @@ test "a damaged patch is refused, or else passes the checks" (
   insertions: Few<(u8, u8)>,
   size: u8?,
 ) {
-  expect failures(damaged(patch_text(files), insertions, size)) == []
+  _ = expect_checks_pass(damaged(patch_text(files), insertions, size))
 }
 
 // Drawn damage seldom lands just where a hunk ends, so this tries every way that one can.
@@ -225,7 +206,7 @@ test "the answer doesn't depend on how a hunk is written out, whatever follows i
       contents = "--- a/one\n+++ b/one\n@@ {counts} @@\n{last_line}\n{first}\n{second}\n"
       patch = patches.parse(contents) catch _ { continue }
       expect fingerprints.of_patch(patch.contents()) == fingerprints.of_patch(contents)
-      expect failures(contents) == []
+      _ = expect_checks_pass(contents)
     }
   }
 }
@@ -256,13 +237,13 @@ test "if a damaged patch is accepted, each line that looks added or removed coun
     tab = lines[at].find_or_end('\t')
     line = concat([lines[at][..tab], "x", lines[at][tab..]])
     end = lines[..=at].join("\n").size
-    altered = concat([lines[..at].join("\n"), "\n", line, contents[end..]])
-    expect fingerprints.of_patch(altered) is :fingerprint(text) and text != original
+    lettered = concat([lines[..at].join("\n"), "\n", line, contents[end..]])
+    expect fingerprints.of_patch(lettered) is :fingerprint(text) and text != original
   }
 }
 
 test "a stray note of a missing newline can't raise a false alarm" {
   start = "--- a/f\n+++ b/f\n@@ -0,0 +1 @@\n+a\n"
   last_hunk = each("@@ -0,0 +0,0 @@\n", "@@ -0,0 +2 @@\n+b\n\\ No newline\n")
-  expect failures("{start}{last_hunk}\\ No newline\n") == []
+  _ = expect_checks_pass("{start}{last_hunk}\\ No newline\n")
 }

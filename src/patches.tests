@@ -1,3 +1,5 @@
+import ./helpers { Few }
+
 const inbox = embed "../testdata/inbox/"
 const names = "--- a/f\n+++ b/f\n"
 
@@ -60,7 +62,6 @@ test "a damaged patch is refused, or reads back the same" (position: u16, new_by
 }
 
 type OneLine = List<u8> where not it.has('\n')
-type Few<T> = List<T> where 1 <= it.size <= 3
 data DrawnHunk { starts: (LineNumber, LineNumber), heading: OneLine, lines: List<(Kind, OneLine)> }
 
 // The rewrites are proved of a Patch, so this is what ties them to the bytes that the module reads.

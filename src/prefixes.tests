@@ -1,12 +1,8 @@
 // Tries the real Python module on patches that are written with and without git's a/ and b/.
 import sha256
 import ./fingerprints { changes_of }
-import ./model
-
-fn fingerprint(patch: [u8]) -> Text {
-  :fingerprint(text) = fingerprints.of_patch(patch) else panic("the patch has no fingerprint")
-  text
-}
+import ./helpers { Few, fingerprint }
+import ./samples { return_two, without_prefixes }
 
 // Many of these look as if they had a prefix, or as if they were two names.
 const paths = [
@@ -132,7 +128,7 @@ test "no two edits are taken for one, though their paths look like prefixes" {
   expect Set.of(patches.map(patch => changes_of(patch))).size == patches.size
 }
 
-test "the diffs of several files are the same patch too" (choices: model.Few<u16>) {
+test "the diffs of several files are the same patch too" (choices: Few<u16>) {
   all = commits()
   diffs = choices.map(choice => all[Int(choice) % all.size])
   expect_twins(
@@ -227,11 +223,6 @@ test "a plain creation or removal is read as the patch's other plain diffs are w
     expect_twins(with_prefixes + other.git("", ""), with_prefixes + other.git("a/", "b/"))
   }
 }
-
-// The rest are the cases that came with the request, apart from those in history.tests.
-fn without_prefixes(patch: Str) -> Text { patch.replace("a/", "").replace("b/", "") }
-
-const return_two = "@@ -1,4 +1,4 @@\n int f(void)\n \{\n-\treturn 1;\n+\treturn 2;\n }\n"
 
 test "git's two exports and Subversion's diff share a fingerprint" {
   prefixed = "diff --git a/src/f.c b/src/f.c\nindex 06f5969..b93771e 100644\n"

@@ -1,11 +1,11 @@
 // Tries the real Python module and the verdicts together, on generated patches.
-import ./model { Few, File }
+import ./helpers { Few }
+import ./model { File }
 import ./patches
 import ./rewrites
 
 fn summary_of(contents: [u8]) -> Summary {
-  :fingerprint(fingerprint) = fingerprints.of_patch(contents) else panic("it was refused")
-  summary(Member { name: "p", fingerprint }, contents)
+  summary(Member { name: "p", fingerprint: helpers.fingerprint(contents) }, contents)
 }
 
 test "moving line numbers, resizing blanks or reordering hunks doesn't change a verdict" (
