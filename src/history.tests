@@ -1,115 +1,12 @@
-// These tests run the real main with --history, on a simulated machine. The first seven are the
-// cases that came with the request for that option.
+// These tests run the real main with --history, on a simulated machine.
 import glue
 import server/scenarios { CommandResult, run_command, start_command }
-import ./fingerprints { Entry, Fingerprinter }
+import ./fingerprints { Fingerprinter }
 import ./helpers { stray }
-import ./main
-import ./samples { return_two, without_prefixes }
-
-// The patched files have twenty lines, from "say one" to "say twenty".
-const numbers = "one two three four five six seven eight nine ten eleven twelve thirteen fourteen"
-  + " fifteen sixteen seventeen eighteen nineteen twenty"
-
-fn word(number: Int) -> Str {
-  numbers.words().get(number - 1) else panic("there's no such line")
-}
-
-fn context(first: Int, last: Int) -> Text {
-  var text = ""
-  for number in max(first, 1)..=min(last, 20) { text.add(" say {word(number)}\n") }
-  text
-}
-
-fn hunk(start: Int, body: Str) -> Text {
-  (old_count, new_count) = (
-    body.lines().count(line => not line.starts_with("+")),
-    body.lines().count(line => not line.starts_with("-")),
-  )
-
-  "@@ -{max(start, 1)},{old_count} +{max(start, 1)},{new_count} @@\n{body}"
-}
-
-// A hunk that puts these lines' numbers in capitals.
-fn shout(lines: [Int], margin: Int = 3) -> Text {
-  var body = context(lines[0] - margin, lines[lines.size - 1] + margin)
-  for at in lines {
-    body = body.replace(" say {word(at)}\n", "-say {word(at)}\n+say {word(at).upper_ascii()}\n")
-  }
-
-  hunk(lines[0] - margin, body)
-}
-
-fn unshout(line: Int) -> Text {
-  (low, high) = (word(line), word(line).upper_ascii())
-  shout([line]).replace("-say {low}\n+say {high}\n", "-say {high}\n+say {low}\n")
-}
-
-fn insert(text: Str, after: Int) -> Text {
-  hunk(after - 2, "{context(after - 2, after)}+{text}\n{context(after + 1, after + 3)}")
-}
-
-fn diff(name: Str, hunks: Str, header: Str = "") -> Text {
-  "diff --git a/{name} b/{name}\n{header}--- a/{name}\n+++ b/{name}\n{hunks}"
-}
-
-fn id(number: Int) -> Text { number.hex(40) }
-
-// Its ID is `number`, and it reverts the commit whose ID is `reverts`.
-fn mail(subject: Str, diffs: Str, number: Int = 0, reverts: Int? = none) -> Text {
-  message = if reverts is some(other) { "This reverts commit {id(other)}.\n" } else { "" }
-  "From {id(number)} Mon Sep 17 00:00:00 2001\nFrom: A <a@example.org>\n"
-    + "Subject: [PATCH] {subject}\n\n{message}---\n f | 2 +-\n\n{diffs}-- \n2.40.0\n\n"
-}
-
-type Files = List<(Text, Text)>
-
-// The module can't see the simulated disk, so its answers for the folders are asked file by file.
-// A folder with no files isn't made.
-fn with_folders(inbox: Files, history: Files, scene: fn()) {
-  var paths = List<Text>()
-  for (folder, files) in [("inbox", inbox), ("history", history)] {
-    if files.is_empty() { continue }
-    Fingerprinter.fingerprint_folder.answer_next(:ok(files.map(((name, contents)) => {
-      Entry { name: name.bytes, answer: fingerprints.of_patch(contents) }
-    })))
-
-    paths.append(files.map(file => "{folder}/{file.0}"))
-  }
-
-  all = inbox + history
-  var disk = List<(Str, [u8])>()
-  for at, file in all { disk.push((paths[at], file.1.bytes)) }
-  scenarios.run(main.main, autostart: false, files: disk, scene)
-}
-
-const arguments = "inbox --history history"
-
-fn checks_passed(counts: [Int; 5]) -> Text {
-  """
-
-    Checks of the module:
-      shifted line numbers: {counts[0]} of {counts[0]} passed
-      collapsed whitespace: {counts[1]} of {counts[1]} passed
-      widened whitespace: {counts[2]} of {counts[2]} passed
-      reordered hunks: {counts[3]} of {counts[3]} passed
-      a changed character: {counts[4]} of {counts[4]} passed
-
-    """
-}
-
-fn expect_run(
-  inbox: Files,
-  history: Files,
-  verdicts: Str,
-  counts: [Int; 5],
-  stderr: Str = "",
-  exit_code: u8 = 0,
-) {
-  with_folders(inbox, history, () => {
-    stdout = "{verdicts}\n{checks_passed(counts)}"
-    expect run_command(arguments) == CommandResult { exit_code, stdout, stderr }
-  })
+import ./runs { Files, arguments, expect_run, with_folders }
+import ./samples {
+  context, diff, hunk, index, insert, louder_two, mail, old_to_new, quoting, return_two, say_new,
+  say_old, shout, shout_two, unshout, without_prefixes,
 }
 
 test "a patch is applied if a commit has its fingerprint, and is otherwise new" with scenarios {
@@ -225,9 +122,6 @@ test "it's partly applied if a commit has some of its changes, but not blank one
     """
   expect_run(inbox, history, verdicts, [9, 0, 6, 2, 42])
 }
-
-const shout_two = mail("Shout two", diff("f", shout([2])))
-const louder_two = mail("Make two louder", diff("f", shout([2])), 1)
 
 test "it's unknown, and not new, if a file in the history was refused" with scenarios {
   twelve = mail("Shout twelve", diff("f", shout([12])))
@@ -451,11 +345,8 @@ test "a patch without the prefixes can be flowed, or have a refused revert" with
   expect_run(inbox, history, verdicts, [4, 2, 2, 0, 16], stderr, exit_code: 2)
 }
 
-// The rest are the cases that came with the report of five wrong verdicts.
 const use_tab = diff("Makefile", hunk(1, " all:\n-    cc x.c\n+\tcc x.c\n"))
 const use_spaces = diff("Makefile", hunk(1, " all:\n-\tcc x.c\n+    cc x.c\n"))
-const say_new = diff("f", hunk(1, "-old\n+new\n"))
-const say_old = diff("f", hunk(1, "-new\n+old\n"))
 
 test "a revert doesn't pass for the indentation or the move that it undoes" with scenarios {
   one_last = diff("list", hunk(1, "-one\n two\n three\n four\n+one\n"))
@@ -499,10 +390,7 @@ test "a reverted patch is applied by the commit that brings it back, and no othe
   expect_run(inbox, history, verdicts, [8, 4, 4, 0, 48])
 }
 
-// The reverted commit isn't seen to have the patch in the next two, but its revert is.
 const quoted_diff = "A test says:\n\n--- expected\n+++ actual\n@@ -1 +1 @@\n-10\n+20\n\nSo:\n"
-
-fn quoting(quote: Str, sent: Str) -> Text { sent.replace_first("\n\n", "\n\n{quote}") }
 
 test "a refused commit's revert passes only for a patch that differs backwards" with scenarios {
   inbox: Files = [("1.diff", use_tab), ("2.diff", say_old)]
@@ -542,10 +430,6 @@ test "a swap is reverted though the mail moves the other line, and its revert is
     """
   expect_run(inbox, history, verdicts, [4, 0, 0, 0, 24])
 }
-
-fn index(name: Str) -> Text { "Index: {name}\n{"=".repeat(67)}\n" }
-
-const old_to_new = "@@ -1 +1 @@\n-old\n+new\n"
 
 const svn_logo = index("logo.png")
   + "Cannot display: file marked as a binary type.\nsvn:mime-type = application/octet-stream\n"
