@@ -35,6 +35,11 @@ pub const old_to_new = "@@ -1 +1 @@\n-old\n+new\n"
 pub const say_new = diff("f", old_to_new)
 pub const say_old = diff("f", hunk(1, "-new\n+old\n"))
 
+pub const names = "--- a/f.c\n+++ b/f.c\n"
+pub const first_hunk = "@@ -1,2 +1,2 @@\n keep\n-old line\n+new line\n"
+pub const second_hunk = "@@ -20,0 +21 @@\n+last\n"
+pub const two_hunks = "{names}{first_hunk}{second_hunk}"
+
 // The rest edit a file that has twenty lines, from "say one" to "say twenty".
 const numbers = "one two three four five six seven eight nine ten eleven twelve thirteen fourteen"
   + " fifteen sixteen seventeen eighteen nineteen twenty"
