@@ -106,26 +106,15 @@ fn Diff.earlier_fingerprint(self, a: Str, b: Str) -> Text {
   whole[..20].map(byte => byte.hex(2)).join("")
 }
 
-test "a patch that git wrote with the prefixes keeps its fingerprint, even from git diff -R" {
-  (a, b) = each(("a/", "b/"), ("b/", "a/"))
-  for diff in commits() {
-    expect fingerprint(diff.git(a, b)) == diff.earlier_fingerprint(a, b)
-  }
-}
-
 fn expect_twins(bare: [u8], prefixed: [u8]) {
   expect fingerprint(bare) == fingerprint(prefixed)
   expect changes_of(bare) == changes_of(prefixed)
 }
 
+// Git's diffs.
+
 test "each kind of edit is the same whether git writes it with the prefixes or without" {
   for diff in commits() { expect_twins(diff.git("", ""), diff.git("a/", "b/")) }
-}
-
-test "no two edits are taken for one, though their paths look like prefixes" {
-  patches = commits().map(diff => diff.git("", ""))
-  expect Set.of(patches.map(patch => fingerprint(patch))).size == patches.size
-  expect Set.of(patches.map(patch => changes_of(patch))).size == patches.size
 }
 
 test "the diffs of several files are the same patch too" (choices: Few<u16>) {
@@ -137,11 +126,13 @@ test "the diffs of several files are the same patch too" (choices: Few<u16>) {
   )
 }
 
-test "a plain diff creates or removes a file as git does, even if its name is in quotes" {
-  for diff in paths.flat_map(path => [creation(path), removal(path)]) {
-    expect changes_of(diff.plain("a/", "b/")) == changes_of(diff.git("a/", "b/"))
-  }
+test "no two edits are taken for one, though their paths look like prefixes" {
+  patches = commits().map(diff => diff.git("", ""))
+  expect Set.of(patches.map(patch => fingerprint(patch))).size == patches.size
+  expect Set.of(patches.map(patch => changes_of(patch))).size == patches.size
 }
+
+// Plain diffs, and names with other prefixes.
 
 test "a plain diff is the same with the prefixes or without" {
   for path in paths {
@@ -151,6 +142,12 @@ test "a plain diff is the same with the prefixes or without" {
     if not path.starts_with("b/") { diffs.push(creation(path)) }
     if not path.starts_with("a/") { diffs.push(removal(path)) }
     for diff in diffs { expect_twins(diff.plain("", ""), diff.plain("a/", "b/")) }
+  }
+}
+
+test "a plain diff creates or removes a file as git does, even if its name is in quotes" {
+  for diff in paths.flat_map(path => [creation(path), removal(path)]) {
+    expect changes_of(diff.plain("a/", "b/")) == changes_of(diff.git("a/", "b/"))
   }
 }
 
@@ -183,17 +180,7 @@ test "other prefixes and suffixes are part of the name, with a/ and b/ or withou
   }
 }
 
-test "two paths that git compared outside a repository keep their fingerprint" {
-  for from in paths {
-    for to in paths {
-      diff = line_edit(from, to)
-      expect fingerprint(diff.git("a/", "b/")) == diff.earlier_fingerprint("a/", "b/")
-    }
-  }
-
-  no_lines = Diff { from: "f", to: each("g", "my file", "my own file"), headers: mode }
-  expect fingerprint(no_lines.git("a/", "b/")) == no_lines.earlier_fingerprint("a/", "b/")
-}
+// Patches whose diffs are written in different ways.
 
 test "git's header and another file's plain diff each have their own prefixes, or none" {
   (a, b) = each(("", ""), ("a/", "b/"))
@@ -222,6 +209,27 @@ test "a plain creation or removal is read as the patch's other plain diffs are w
     // A commit's message may quote it, and git exports that the same in either way.
     expect_twins(with_prefixes + other.git("", ""), with_prefixes + other.git("a/", "b/"))
   }
+}
+
+// Fingerprints that people may have kept.
+
+test "a patch that git wrote with the prefixes keeps its fingerprint, even from git diff -R" {
+  (a, b) = each(("a/", "b/"), ("b/", "a/"))
+  for diff in commits() {
+    expect fingerprint(diff.git(a, b)) == diff.earlier_fingerprint(a, b)
+  }
+}
+
+test "two paths that git compared outside a repository keep their fingerprint" {
+  for from in paths {
+    for to in paths {
+      diff = line_edit(from, to)
+      expect fingerprint(diff.git("a/", "b/")) == diff.earlier_fingerprint("a/", "b/")
+    }
+  }
+
+  no_lines = Diff { from: "f", to: each("g", "my file", "my own file"), headers: mode }
+  expect fingerprint(no_lines.git("a/", "b/")) == no_lines.earlier_fingerprint("a/", "b/")
 }
 
 test "git's two exports and Subversion's diff share a fingerprint" {
