@@ -34,7 +34,7 @@ test "the rest of a file's edit is together one more change" {
   expect Set.of(all).size == all.size and not all.any(change => change.is_blank)
 }
 
-test "it's the same change whether or not the file's lines change too" {
+test "a mode or a rename is the same change whether or not the file's lines change too" {
   expect changes_of("{git_line}{mode}index 1234567..89abcde\n{names}{hunk}")
     == changes_of(names + hunk) + changes_of(git_line + mode)
 
@@ -46,7 +46,7 @@ test "it's the same change whether or not the file's lines change too" {
   expect changes_of("{git_line}{mode}--- a/g\n+++ b/g\n{hunk}")[1..] == changes_of(git_line + mode)
 }
 
-test "it's another change with another name, mode or binary data" {
+test "the rest of a file's edit is another change with another name, mode or binary data" {
   notice = "{git_line}index 1234567..89abcde 100644\nBinary files a/f and b/f differ\n"
   (diff, part, replacement) = each(
     (git_line + mode, "/f", "/g"),

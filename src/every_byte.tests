@@ -70,7 +70,7 @@ test "every byte of a file's name counts" {
   expect Set.of(prints).size == Set.of(names).size
 }
 
-test "so does every byte of a name that has no a/ or b/" {
+test "every byte counts in a name that has no a/ or b/" {
   names = bytes_except("\n\t").flat_map(byte => placed([byte])) + placed([])
   patch = patch_with_line("+", "new")
   first = patch.replace("/f", "/first")

@@ -27,7 +27,7 @@ test "each file in a folder gets the answer that its contents would" {
   expect of_folder(grants.readable("testdata/inbox")) == expected
 }
 
-test "40 lowercase hex characters are accepted" {
+test "a fingerprint of 40 lowercase hex characters is accepted" {
   text = "0123456789abcdef".repeat(3).first_bytes(40)
   with Fingerprinter = FixedAnswer { text } {
     expect of_patch(two_hunks) == :fingerprint(text)
@@ -35,7 +35,7 @@ test "40 lowercase hex characters are accepted" {
   }
 }
 
-test "anything else is refused as it arrives" {
+test "a fingerprint that isn't 40 lowercase hex characters is refused as it arrives" {
   sim.allow_panics(2)
   text = "a".repeat(39) + each("", "aa", "A", "g", "`", "/", ":", " ", "a\n")
   with Fingerprinter = FixedAnswer { text } {

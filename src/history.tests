@@ -35,7 +35,7 @@ test "a patch is applied if a commit has its fingerprint, and is otherwise new" 
   expect_run(inbox, history, verdicts, [6, 1, 5, 0, 33])
 }
 
-test "it's likely with other context, with none, or among other changes" with scenarios {
+test "a patch is likely with other context, with none, or among other changes" with scenarios {
   inbox: Files = [
     ("context.eml", mail("Shout three", diff("f", shout([3])))),
     ("no-context.eml", mail("Shout four and six", diff("g", shout([4], 0) + shout([6], 0)))),
@@ -61,7 +61,7 @@ test "it's likely with other context, with none, or among other changes" with sc
   expect_run(inbox, history, verdicts, [7, 0, 7, 1, 42])
 }
 
-test "it's partly applied if a commit has some of its changes, but not blank ones" with scenarios {
+test "a patch is partly in a commit with some of its changes, but not blank ones" with scenarios {
   mode = "old mode 100644\nnew mode 100755\n"
   pauses = hunk(6, "{context(6, 8)}+pause\n{context(9, 14)}+pause\n{context(15, 17)}")
   inbox: Files = [
@@ -93,7 +93,7 @@ test "it's partly applied if a commit has some of its changes, but not blank one
   expect_run(inbox, history, verdicts, [9, 0, 6, 2, 42])
 }
 
-test "it's unknown, and not new, if a file in the history was refused" with scenarios {
+test "a patch is unknown, and not new, if a file in the history was refused" with scenarios {
   twelve = mail("Shout twelve", diff("f", shout([12])))
   inbox: Files = [("0001.patch", shout_two), ("0002.patch", twelve)]
   history: Files = [("0001.patch", louder_two), ("0002.patch", twelve.cut_text(" say fourteen").0)]

@@ -63,7 +63,7 @@ test "a patch without the prefixes can be flowed, or have a refused revert" with
   expect_run(inbox, history, verdicts, [4, 2, 2, 0, 16], stderr, exit_code: 2)
 }
 
-test "it's new with other prefixes, or with a suffix" with scenarios {
+test "a patch is new with other prefixes, or with a suffix" with scenarios {
   inbox: Files = [
     ("1-bare.diff", "--- src/f.c\n+++ src/f.c\n{return_two}"),
     ("2-trees.diff", "--- old/src/f.c\n+++ new/src/f.c\n{return_two}"),

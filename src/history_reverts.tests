@@ -12,7 +12,7 @@ const quoted_diff = "A test says:\n\n--- expected\n+++ actual\n@@ -1 +1 @@\n-10\
 
 // Which commits are undone.
 
-test "it's reverted until it's brought back, but not by a mail in the inbox" with scenarios {
+test "a patch is reverted until it's brought back, but not by a mail in the inbox" with scenarios {
   inbox: Files = [
     ("a.eml", mail("Shout two", diff("f", shout([2])))),
     ("b.eml", mail("Shout twelve", diff("f", shout([12])))),

@@ -24,7 +24,7 @@ fn expect_twins(saved: [u8], plain: [u8]) {
 
 fn with_crlf(text: Str) -> Text { text.replace("\n", "\r\n") }
 
-test "a mail in CR LF is found, though its first or last line has no CR" {
+test "a mail in CR LF is the same patch, though its first or last line has no CR" {
   expect fingerprints.of_patch(original) == :fingerprint("ceca059a860f0dfd0bbd5ccb6bcf3ea0bcd7b346")
   expect_twins(from_line + with_crlf(mail), original)
   expect_twins(with_crlf(original) + "\n", original)
@@ -56,9 +56,11 @@ fn flowed_mail(header: Str) -> Text {
   "{from_line}{headers}{header}\n{stuffed("{message}{diff}{signature}")}"
 }
 
-test "a flowed mail is found" { expect_twins(flowed_mail(flowed_header), original) }
+test "a flowed mail is the same patch as a plain one" {
+  expect_twins(flowed_mail(flowed_header), original)
+}
 
-test "so is one with a wrapped line" {
+test "a flowed mail with a wrapped line is the same patch as a plain one" {
   wrapped = flowed_mail(flowed_header).replace("a long", "a \nlong")
   expect_twins(wrapped, original)
   expect_twins(from_line + with_crlf(wrapped.trim_prefix(from_line)), original)
@@ -210,7 +212,10 @@ test "a patch is the same however a mailer flows it" (diffs: Few<Diff>, mailer: 
   expect_twins(concat([from_line, mailer.send(body)]), ended(body, "\n"))
 }
 
-test "so is one without a/ and b/" (choices: Few<u8>, mailer: Mailer) {
+test "a patch without a/ and b/ is the same however a mailer flows it" (
+  choices: Few<u8>,
+  mailer: Mailer,
+) {
   prefixed = ended(diff_lines(choices.map(choice => Diff.sample(choice))), "\n")
   bare = lines_of(prefixed.replace(" a/", " ").replace(" b/", " "))
   expect_twins(concat([from_line, mailer.send(bare)]), prefixed)
@@ -340,13 +345,16 @@ test "a diff that's saved below a flowed mail is refused, whether it's plain or 
   expect fingerprints.of_patch(with_crlf(saved)) == expected
 }
 
-test "so is one whose context would survive decoding" {
+test "a diff below a flowed mail is refused, even if its context would survive decoding" {
   indented = "--- a/f\n+++ b/f\n@@ -1,3 +1,3 @@\n  say one\n- say two\n+ say TWO\n  say three\n"
   expect fingerprints.of_patch("{flowed_letter}{from_line}{headers}\n{indented}")
     == :refused("line 10: {undecoded}")
 }
 
-test "so is one that any mailer flowed" (diffs: Few<Diff>, mailer: Mailer) {
+test "a diff below a flowed mail is refused, however a mailer flowed it" (
+  diffs: Few<Diff>,
+  mailer: Mailer,
+) {
   saved = concat([flowed_letter, from_line, mailer.send(diff_lines(diffs))])
   expect fingerprints.of_patch(saved) is :refused(reason) and reason.ends_with(undecoded)
 }
@@ -459,7 +467,7 @@ test "a mail or any part is refused exactly when it's encoded, however its heade
     == if encoding.needs_decoding { refusal } else { fingerprints.of_patch(diff) }
 }
 
-test "so is a later mail, below a patch that's plain or flowed" (
+test "a later mail is refused exactly when it's encoded, below a plain or a flowed patch" (
   before: List<Filler>,
   encoding: Encoding,
 ) {

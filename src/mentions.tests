@@ -77,7 +77,7 @@ test "another file's diff doesn't do for an Index line" {
   expect is_left_out(fingerprints.of_patch("Index: src/f\n=====\n{own}"))
 }
 
-test "a message may quote any of them above its ---, with either line ending" (
+test "a message may quote any notice of a missing diff above its ---, with either line ending" (
   quoted: Few<File>,
   name: Name,
 ) {

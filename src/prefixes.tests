@@ -117,7 +117,9 @@ test "each kind of edit is the same whether git writes it with the prefixes or w
   for diff in commits() { expect_twins(diff.git("", ""), diff.git("a/", "b/")) }
 }
 
-test "the diffs of several files are the same patch too" (choices: Few<u16>) {
+test "git's diffs of several files are the same patch with the prefixes or without" (
+  choices: Few<u16>,
+) {
   all = commits()
   diffs = choices.map(choice => all[Int(choice) % all.size])
   expect_twins(

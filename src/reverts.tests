@@ -32,7 +32,7 @@ test "a line of the message can say which commit is reverted" {
   expect ids(exported(message)) == reverts_other
 }
 
-test "so can its first line, which git makes the subject" {
+test "a message's first line, which git makes the subject, can say which commit is reverted" {
   folded = revert.replace("commit ", "commit\n ")
   expect ids(exported("").replace("Undo it", folded)) == reverts_other
 }
@@ -42,7 +42,7 @@ test "a commit can revert several, and each ID is taken whole" {
     == [other_id.bytes, "0246e17".bytes, "{id}0".bytes]
 }
 
-test "those words count only at the start of a line of the message" {
+test "the words of a revert count only at the start of a line of the message" {
   contents = each(
     exported(" {revert}"),
     exported("> {revert}"),
@@ -69,7 +69,7 @@ test "a patch with no ID can still revert one" {
   expect ids("{start}{revert}\n{diff}") == Ids { reverted: [copy other_id.bytes] }
 }
 
-test "so can a commit that's empty, cut short or saved below another" {
+test "a commit that's empty, cut short or saved below another can still revert one" {
   contents = each(
     "{header}\n{revert}\n",
     exported(revert).cut_text("+new").0,
@@ -85,7 +85,7 @@ test "a cover letter or a note isn't a commit" {
   expect ids(letter + exported("")) == reverts_nothing
 }
 
-test "no bytes are too odd to read" (start: List<u8>, end: List<u8>, size: u8) {
+test "no bytes are too odd to read IDs from" (start: List<u8>, end: List<u8>, size: u8) {
   whole = exported(revert)
   _ = ids_in(concat([start, whole.first_bytes(size), end]))
 }

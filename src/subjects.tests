@@ -16,7 +16,7 @@ test "the subject is the first such header above the first empty line" {
   expect of_mail(contents.replace("\n", "\r\n")) == subject
 }
 
-test "it's unfolded and trimmed" {
+test "a subject is unfolded and trimmed" {
   (value, subject) = each(
     (" One,\n two,\n\tthree\nTo: A,\n B", "One, two, three"),
     ("\n One  two \t", "One  two"),
@@ -27,7 +27,7 @@ test "it's unfolded and trimmed" {
   expect of_mail("Subject:{value}\n\n below\n".replace("\n", each("\n", "\r\n"))) == subject
 }
 
-test "its encoded words are decoded" {
+test "a subject's encoded words are decoded" {
   (value, subject) = each(
     ("[PATCH] =?UTF-8?q?Say=20it_in_the=20caf=C3=a9?=", "[PATCH] Say it in the café"),
     ("=?utf-8?B?WndlaSBncsO2w59lcg==?=\n =?UTF-8?q?=2C_bitte=0Anew?=", "Zwei größer, bitte\nnew"),
@@ -39,7 +39,7 @@ test "its encoded words are decoded" {
   expect of_mail("Subject: {value}\n") == subject
 }
 
-test "a word that's malformed, or isn't in UTF-8, is left as it is" {
+test "an encoded word that's malformed, or isn't in UTF-8, is left as it is" {
   word = each(
     "=?iso-8859-1?q?caf=E9?=",
     "=?utf-8?x?a?=",
@@ -59,7 +59,9 @@ fn encoded(bytes: [u8], is_q: Bool) -> Text {
   "=?UTF-8?q?{bytes.map(byte => "={codec.hex([byte])}").join("")}?="
 }
 
-test "any bytes come back, however they're cut into words" (words: List<(List<u8>, Bool)>) {
+test "any bytes of a subject come back, however they're cut into encoded words" (
+  words: List<(List<u8>, Bool)>,
+) {
   value = words.map(((bytes, is_q)) => encoded(bytes, is_q)).join(each("", " ", "\n\t"))
   expect of_mail("Subject: {value}\n") == system.decode_file_name(words.flat_map(word => word.0))
 }
