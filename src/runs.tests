@@ -5,16 +5,23 @@ import ./main
 
 pub type Files = List<(Text, Text)>
 
+// A file in a subfolder shows only as that subfolder.
+fn entry_for(path: Str, contents: Str) -> Entry {
+  (name, rest) = path.cut('/')
+  Entry {
+    name: name.bytes,
+    answer: if rest is none { fingerprints.of_patch(contents) } else { :no_diff },
+  }
+}
+
 // The module can't see the simulated disk, so its answers for the folders are asked file by file.
 // A folder with no files isn't made.
 pub fn with_folders(inbox: Files, history: Files, scene: fn()) {
   var paths = List<Text>()
   for (folder, files) in [("inbox", inbox), ("history", history)] {
     if files.is_empty() { continue }
-    Fingerprinter.fingerprint_folder.answer_next(:ok(files.map(((name, contents)) => {
-      Entry { name: name.bytes, answer: fingerprints.of_patch(contents) }
-    })))
-
+    entries = files.map(((path, contents)) => entry_for(path, contents))
+    Fingerprinter.fingerprint_folder.answer_next(:ok(entries))
     paths.append(files.map(file => "{folder}/{file.0}"))
   }
 
@@ -39,16 +46,19 @@ fn checks_passed(counts: [Int; 5]) -> Text {
     """
 }
 
+// `results` is the verdicts or, if there's no history, the groups. `counts` is how often each check
+// passes.
 pub fn expect_run(
   inbox: Files,
   history: Files,
-  verdicts: Str,
+  results: Str,
   counts: [Int; 5],
   stderr: Str = "",
   exit_code: u8 = 0,
+  command: Str = arguments,
 ) {
   with_folders(inbox, history, () => {
-    stdout = "{verdicts}\n{checks_passed(counts)}"
-    expect run_command(arguments) == CommandResult { exit_code, stdout, stderr }
+    stdout = "{results}\n{checks_passed(counts)}"
+    expect run_command(command) == CommandResult { exit_code, stdout, stderr }
   })
 }
