@@ -3,12 +3,16 @@ import server/scenarios
 import ./helpers { stray }
 import ./runs { Files, expect_run }
 import ./samples {
-  diff, hunk, louder_two, mail, quoting, say_new, say_old, shout, shout_two, unshout,
+  diff, hunk, louder_two, mail, old_to_new, quoting, say_new, say_old, shout, shout_two, unshout,
 }
 
 const use_tab = diff("Makefile", hunk(1, " all:\n-    cc x.c\n+\tcc x.c\n"))
 const use_spaces = diff("Makefile", hunk(1, " all:\n-\tcc x.c\n+    cc x.c\n"))
 const quoted_diff = "A test says:\n\n--- expected\n+++ actual\n@@ -1 +1 @@\n-10\n+20\n\nSo:\n"
+
+fn numbered(number: Int, sent: Str) -> Text { sent.replace("[PATCH]", "[PATCH {number}/3]") }
+
+fn without_stat(sent: Str) -> Text { sent.replace("---\n f | 2 +-\n\n", "") }
 
 // Which commits are undone.
 
@@ -100,6 +104,39 @@ test "a revert counts though its message quotes a diff above the ID" with scenar
   }
 }
 
+test "an empty commit can revert another, and a cover letter can't" with scenarios {
+  in_g = diff("g", old_to_new)
+  inbox: Files = [("f.diff", say_new), ("g.diff", in_g), ("h.diff", diff("h", old_to_new))]
+  history: Files = [
+    ("0", numbered(0, without_stat(mail("All of it", "", 9, reverts: 2)))),
+    ("1", numbered(1, mail("Mend f", say_new, 1))),
+    ("2", numbered(2, mail("Mend g", in_g, 2))),
+    ("3", numbered(3, without_stat(mail("Undo f", "", 3, reverts: 1)))),
+  ]
+
+  verdicts = """
+    reverted: f.diff
+      1: [PATCH 1/3] Mend f
+    applied: g.diff
+      2: [PATCH 2/3] Mend g
+    new: h.diff
+    3 patches: 1 applied, 0 likely, 1 reverted, 0 partly, 1 new, 0 unknown
+    """
+  stderr = """
+    patchprint: history/0: skipped, since it has no diff
+    patchprint: history/3: skipped, since it has no diff
+
+    """
+  expect_run(
+    inbox,
+    history,
+    verdicts,
+    [5, 0, 0, 0, 30],
+    stderr,
+    command: "--history history/ inbox",
+  )
+}
+
 // Patches that read the same backwards, so that a revert has their changes too.
 
 test "a revert doesn't pass for the indentation or the move that it undoes" with scenarios {
@@ -143,6 +180,27 @@ test "a refused commit's revert passes only for a patch that differs backwards" 
   expect_run(inbox, history, verdicts, [4, 2, 2, 0, 24], stderr, exit_code: 2)
 }
 
+test "a refused commit's own patch is unknown, unless it reads the same backwards" with scenarios {
+  inbox: Files = [("1.diff", use_tab), ("2.diff", say_old), ("3.diff", say_new)]
+  history: Files = [
+    ("1", quoting("old mode 100644\n", mail("Use a tab", use_tab, 1))),
+    ("2", mail("Undo the tab", use_spaces, 2, reverts: 1)),
+    ("3", quoting("old mode 100644\n", mail("Say new", say_new, 3))),
+    ("4", mail("Say old", say_old, 4, reverts: 3)),
+  ]
+
+  verdicts = """
+    reverted: 1.diff
+      2: [PATCH] Undo the tab
+    applied: 2.diff
+      4: [PATCH] Say old
+    unknown: 3.diff
+    3 patches: 1 applied, 0 likely, 1 reverted, 0 partly, 0 new, 1 unknown
+    """
+  stderr = "patchprint: history/1: line 5: {stray}\npatchprint: history/3: line 5: {stray}\n"
+  expect_run(inbox, history, verdicts, [5, 2, 2, 0, 30], stderr, exit_code: 2)
+}
+
 test "a swap is reverted though the mail moves the other line, and its revert is applied"
     with scenarios {
   swap_back = diff("f", hunk(1, "-two\n one\n+two\n"))
@@ -160,4 +218,34 @@ test "a swap is reverted though the mail moves the other line, and its revert is
     2 patches: 1 applied, 0 likely, 1 reverted, 0 partly, 0 new, 0 unknown
     """
   expect_run(inbox, history, verdicts, [4, 0, 0, 0, 24])
+}
+
+test "indentation stays reverted when its revert is reverted, beside a reverted swap"
+    with scenarios {
+  swap_back = diff("list", hunk(1, "-two\n one\n+two\n"))
+  inbox: Files = [
+    ("1-swap.diff", diff("list", hunk(1, "+two\n one\n-two\n"))),
+    ("2-swap-back.diff", swap_back),
+    ("3-tab.diff", use_tab),
+  ]
+
+  history: Files = [
+    ("1", mail("Swap", diff("list", hunk(1, "-one\n two\n+one\n")), 1)),
+    ("2", mail("Swap back", swap_back, 2, reverts: 1)),
+    ("3", mail("Use a tab", use_tab, 3)),
+    ("4", mail("Undo the tab", use_spaces, 4, reverts: 3)),
+    ("5", mail("Bring the tab back", use_tab, 5, reverts: 4)),
+  ]
+
+  verdicts = """
+    reverted: 1-swap.diff
+      2: [PATCH] Swap back
+    applied: 2-swap-back.diff
+      2: [PATCH] Swap back
+    reverted: 3-tab.diff
+      3: [PATCH] Use a tab
+      4: [PATCH] Undo the tab
+    3 patches: 1 applied, 0 likely, 2 reverted, 0 partly, 0 new, 0 unknown
+    """
+  expect_run(inbox, history, verdicts, [8, 4, 4, 0, 48])
 }
