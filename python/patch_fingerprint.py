@@ -14,8 +14,11 @@ import hashlib
 import os
 import re
 
-GIT_HEADER = b"diff --git "
-EMPTY_LINES = (b"", b"\r")
+from patch_parser.errors import BadPatch
+from patch_parser.lines import Lines
+from patch_parser.mail import UNDECODED
+from patch_parser.names import GIT_HEADER, are_name_lines
+
 NO_FILE = b"/dev/null"
 # git and diff put a name in quotes only if it has an escape or a space.
 QUOTED_NAME = re.compile(rb'"(?=.*[\\ ]).*"')
@@ -29,9 +32,6 @@ SIGNATURE = re.compile(rb"-- ?$")
 FOOTER = re.compile(rb"--(?!- \S)")
 # Newer versions of git put this after the diffs, and some of its lines begin with a dash.
 RANGE_DIFF = re.compile(rb"Range-diff( against v\d+)?:$")
-ENCODING_HEADER = re.compile(rb"content-transfer-encoding[ \t]*:", re.IGNORECASE)
-ENCODED = re.compile(rb'\s*"?(quoted-printable|base64)', re.IGNORECASE)
-COMMENT_TOKEN = re.compile(rb"\\.?|[()]|[^\\()]+")
 BINARY_NOTICE = re.compile(rb"Binary files .* differ$")
 # diff and git put one of these in place of a change that they don't write out.
 CHANGE_NOTICE = re.compile(
@@ -59,12 +59,6 @@ MISSING_FILE_TIME = re.compile(
 )
 # An empty file is added or removed with no hunks. These begin its ids, in SHA-1 and in SHA-256.
 EMPTY_FILE_IDS = re.compile(rb"index (0+\.\.(e69de29|473a0f4)|(e69de29|473a0f4)\w*\.\.0+$)")
-# In a mailbox, each mail begins with its sender and a date.
-MAIL_START = re.compile(rb"From \S+ +\w{3} \w{3} +\d+ \d\d:\d\d")
-LATER_MAIL = re.compile(rb"\n" + MAIL_START.pattern)
-CONTENT_TYPE = re.compile(rb"^content-type:(.*(?:\n[ \t].*)*)", re.IGNORECASE | re.MULTILINE)
-# A comment, a string in quotes, a semicolon or a word.
-HEADER_TOKEN = re.compile(rb'\([^)]*\)?|"((?:\\.|[^"\\])*)"?|(;)|([^ \t;"(]+)')
 BLANKS = re.compile(rb"[ \t]+")
 # In a hunk as it counts in the fingerprint: a blank line, or the note of a missing newline.
 BLANK_CHANGE = re.compile(rb"[-+] ?\r?|\\")
@@ -89,7 +83,6 @@ DIFF_FRAGMENT = re.compile(
     rb"|(literal|delta) \d+\n" + BINARY_DATA.pattern
 )
 OUTSIDE_DIFF = "this line looks like part of an edit, but belongs to no diff"
-UNDECODED = "the mail has to be decoded first"
 ONLY_MENTIONED = "the patch doesn't say how this file changes"
 
 # How many of the old and of the new file's lines each kind of line stands for. Some mailers strip
@@ -99,223 +92,6 @@ LINE_COUNTS = {b" ": (1, 1), b"": (1, 1), b"-": (1, 0), b"+": (0, 1)}
 # One file's diff. `git_line` may be None, and `headers` is what counts besides the names and hunks.
 # `was_bare` says whether its names had to be given a/ and b/, and is None if it alone can't tell.
 _File = collections.namedtuple("_File", "git_line names headers hunks was_bare")
-
-
-class BadPatch(Exception):
-    """The patch can't be read in full, so a fingerprint might leave out part of its edit."""
-
-
-def _error_at(saved_at, reason):
-    return BadPatch("line %d: %s" % (saved_at + 1, reason))
-
-
-def _are_file_names(line, next_line):
-    return line.startswith(b"--- ") and next_line.startswith(b"+++ ")
-
-
-def _find_diff(lines):
-    """Returns the position of the first diff's first line, or None."""
-    for at, line in enumerate(lines):
-        if line.startswith(GIT_HEADER):
-            return at
-        if at and _are_file_names(lines[at - 1], line):
-            return at - 1
-    return None
-
-
-def _keeps_crs(lines):
-    """Mail adds a CR to a diff's first line too. If that has none, any CR is the patched file's."""
-    at = _find_diff(lines)
-    return at is not None and not lines[at].endswith(b"\r")
-
-
-class _ContentType:
-    """What a header, given as its lines, says about the body below it."""
-
-    def __init__(self, header, default=b""):
-        text = b"\n".join(line.removesuffix(b"\r") for line in header)
-        value = b";".join(CONTENT_TYPE.findall(text)).replace(b"\n", b"") or default
-        fields = [bytearray()]
-        for quoted, semicolon, word in HEADER_TOKEN.findall(value):
-            if semicolon:
-                fields.append(bytearray())
-            fields[-1] += quoted + word
-
-        lowered = [field.lower() for field in fields]
-        self.is_multipart = any(field.startswith(b"multipart/") for field in lowered)
-        self.is_flowed = b"format=flowed" in lowered and not self.is_multipart
-        self.has_delsp = b"delsp=yes" in lowered
-        self.default_for_parts = b"message/rfc822" if b"multipart/digest" in lowered else b""
-        self.is_mail = b"message/rfc822" in lowered and not self.is_flowed
-        self.boundaries = [
-            b"--" + field[len(b"boundary="):]
-            for field in fields if self.is_multipart and field.lower().startswith(b"boundary=")
-        ]
-
-
-def _without_comments(value):
-    """A header's comments can hold others, and brackets that are escaped."""
-    depth, kept = 0, []
-    for token in COMMENT_TOKEN.findall(value):
-        if token == b"(":
-            depth += 1
-        elif not depth:
-            kept.append(token)
-        elif token == b")":
-            depth -= 1
-    return b"".join(kept)
-
-
-def _says_encoded(lines, at):
-    """Says whether a header begins at this line, and names quoted-printable or base64."""
-    name = ENCODING_HEADER.match(lines[at])
-    if not name:
-        return False
-    end = at + 1
-    while end < len(lines) and lines[end].startswith((b" ", b"\t")):
-        end += 1
-    return ENCODED.match(_without_comments(b"".join(lines[at:end])[name.end():])) is not None
-
-
-def _unflow(saved, has_delsp, cr):
-    """Returns a flowed body's lines, and where each begins. `cr` is mail's CR, or is empty."""
-    texts = [line.removesuffix(cr) for line in saved]
-    lines, starts, pieces = [], [], []
-    for at, text in enumerate(texts):
-        if not pieces:
-            starts.append(at)
-        goes_on = False
-        if text != b"-- ":
-            text = text.removeprefix(b" ")
-            if text.endswith(b" "):
-                goes_on = at + 1 < len(texts) and texts[at + 1] != b"-- "
-                text = text[:-1] if has_delsp else text
-        pieces.append(text)
-        if not goes_on:
-            lines.append(b"".join(pieces) + saved[at][len(texts[at]):])
-            pieces = []
-    return lines, starts
-
-
-def _parts(saved):
-    """Yields the Content-Type of each mail and part, at any depth, and where its body lies."""
-    defaults = {}  # For each boundary, the type of a part below it that names none.
-    start, content_type, default = 0, None, b""
-    for at, line in enumerate(saved):
-        if line.rstrip() in defaults:
-            if content_type:
-                yield content_type, start, at
-            start, content_type, default = at + 1, None, defaults[line.rstrip()]
-        elif content_type and not content_type.is_flowed and MAIL_START.match(line):
-            yield content_type, start, at
-            start, content_type = at + 1, None
-        elif not content_type and line in EMPTY_LINES:
-            start, content_type, default = at + 1, _ContentType(saved[start:at], default), b""
-            for boundary in content_type.boundaries:
-                defaults.update({boundary: content_type.default_for_parts, boundary + b"--": b""})
-            if content_type.is_mail:
-                content_type = None  # The enclosed mail's own header comes next.
-    if content_type:
-        yield content_type, start, len(saved)
-
-
-def _refuse_diff(saved, start, end, has_delsp):
-    """Refuses a diff among these lines, even one that shows only after decoding."""
-    body = saved[start:end]
-    for lines, starts in (_unflow(body, has_delsp, b"\r"), (body, range(len(body)))):
-        at = _find_diff(lines)
-        if at is not None:
-            raise _error_at(start + starts[at], UNDECODED)
-
-
-def _check_parts(saved):
-    """Refuses a diff in a flowed part or later mail."""
-    for content_type, start, end in _parts(saved):
-        if content_type.is_flowed:
-            _refuse_diff(saved, start, end, content_type.has_delsp)
-
-
-def _check_later_mails(saved, body):
-    """Refuses a diff in a mail below a flowed one, however that later mail was sent."""
-    start = next((at for at in range(body, len(saved)) if MAIL_START.match(saved[at])), len(saved))
-    for has_delsp in (True, False):
-        _refuse_diff(saved, start, len(saved), has_delsp)
-    # Its header isn't flowed, and wouldn't be found once it was decoded with the first mail's body.
-    for at in range(start, len(saved)):
-        if _says_encoded(saved, at):
-            raise _error_at(at, UNDECODED)
-
-
-def _decode(saved, has_later_mail):
-    """Returns the lines as they were before any flowing, and where each begins in `saved`."""
-    body = next((at + 1 for at, line in enumerate(saved[:-1]) if line in EMPTY_LINES), 0)
-    content_type = _ContentType(saved[:body])
-    if not content_type.is_flowed:
-        if content_type.is_multipart or content_type.is_mail or has_later_mail:
-            _check_parts(saved)
-        return saved, range(len(saved))
-    if has_later_mail:
-        _check_later_mails(saved, body)
-
-    # The first diff says whether the CRs are mail's, but it may be wrapped too, so try both ways.
-    for cr in (b"\r", b""):
-        lines, starts = _unflow(saved[body:], content_type.has_delsp, cr)
-        lines = saved[:body] + lines
-        if not _keeps_crs(lines):
-            break
-    return lines, [*range(body), *(body + start for start in starts)]
-
-
-class _Lines:
-    """A patch's lines as they were before it was mailed, and a position among them."""
-
-    def __init__(self, patch):
-        saved = patch.split(b"\n")
-        lines, self._starts = _decode(saved, LATER_MAIL.search(patch))
-        has_mail_crs = b"\r\n" in patch and not _keeps_crs(lines)
-        # Whatever follows the last line break is an unfinished line, which no hunk can use.
-        *lines, self.unfinished = lines
-        self._lacking_cr = set()  # These are positions among the saved lines.
-        if has_mail_crs:
-            self._lacking_cr = {at for at, line in enumerate(saved[:-1]) if line[-1:] != b"\r"}
-            lines = [line.removesuffix(b"\r") for line in lines]
-        self._lines = lines
-        self._at = 0
-
-    def at_end(self):
-        return self._at == len(self._lines)
-
-    def has(self, ahead):
-        return self._at + ahead < len(self._lines)
-
-    def peek(self, ahead=0):
-        """Returns a line that's still to come, or an empty one past the end."""
-        at = self._at + ahead
-        if at < len(self._lines):
-            return self._lines[at]
-        return self.unfinished if at == len(self._lines) else b""
-
-    def says_encoded(self):
-        return _says_encoded(self._lines, self._at)
-
-    def take(self):
-        """Returns the next line of a diff."""
-        if self.at_end():
-            raise self.error("the patch is cut short")
-        if self._lacking_cr:
-            for at in range(self._starts[self._at], self._starts[self._at + 1]):
-                if at in self._lacking_cr:
-                    raise _error_at(at, "the diff has mixed line endings")
-        self._at += 1
-        return self._lines[self._at - 1]
-
-    def take_text(self):
-        """Returns the next line of the text around the diffs, which may have either ending."""
-        self._at += 1
-        return self._lines[self._at - 1]
-
-    def error(self, reason, ahead=0):
-        return _error_at(self._starts[self._at + ahead], reason)
 
 
 def _digest(parts):
@@ -388,7 +164,7 @@ def _read_binary_blocks(lines):
 
 
 def _at_file_names(lines):
-    return _are_file_names(lines.peek(), lines.peek(1))
+    return are_name_lines(lines.peek(), lines.peek(1))
 
 
 def _at_file(lines):
@@ -433,7 +209,7 @@ def _has_diff_below(lines, path):
         line, next_line = lines.peek(ahead), lines.peek(ahead + 1)
         if INDEX_LINES.match(line + b"\n" + next_line):
             return False
-        if _are_file_names(line, next_line):
+        if are_name_lines(line, next_line):
             return any(_may_name(name, path) for name in _unmarked([line, next_line]))
         if line.startswith(GIT_HEADER) and _may_name(line[len(GIT_HEADER):], path):
             return True
@@ -658,7 +434,7 @@ def _in_order_of_name(files):
 
 def _read_files(patch):
     """Returns each file's diff. Raises BadPatch."""
-    lines = _Lines(patch)
+    lines = Lines(patch)
     files, has_ended, fragment, notice, missing = [], False, None, None, None
     while not lines.at_end():
         if _at_file(lines):

@@ -1,0 +1,1 @@
+"""Reads a patch, for patch_fingerprint.py."""
