@@ -32,8 +32,12 @@ class Lines:
             return self._lines[at]
         return self.unfinished if at == len(self._lines) else b""
 
+    def peek_two(self):
+        """Returns the next line joined to the one after it."""
+        return self.peek() + b"\n" + self.peek(1)
+
     def says_encoded(self):
-        return says_encoded(self._lines, self._at)
+        return not self.at_end() and says_encoded(self._lines, self._at)
 
     def take(self):
         """Returns the next line of a diff."""
