@@ -7,15 +7,16 @@ count as if they had them.
 
 The module also splits an edit into its changes, which leave out the context too.
 
-This module needs only the standard library. It works on bytes, since a patch can be in any encoding.
+This file makes the digests, and patch_parser reads the patch. They need only the standard library,
+and work on bytes, since a patch can be in any encoding.
 """
 import hashlib
 import os
 import re
 
-from patch_parser import read_files
+from patch_parser import read_patch
 from patch_parser.errors import BadPatch
-from patch_parser.names import NO_FILE, prefixed_git_line, unmarked, without_prefix
+from patch_parser.names import NO_FILE, git_line_has, prefixed_git_line, without_prefix
 
 
 def _digest(parts):
@@ -27,20 +28,41 @@ def _digest(parts):
     return state.digest()
 
 
-def _in_order_of_name(files):
+def _title(diff):
+    """Returns the lines that stand for a diff's file in a digest."""
+    if not diff.names:
+        return [diff.git_line]
+    old, new = diff.names
+    return [b"--- " + old, b"+++ " + new]
+
+
+def _lines_besides_hunks(diff):
+    return diff.header + diff.binary_data + ([diff.blob_ids] if diff.blob_ids else [])
+
+
+def _digest_of_diff(diff, title):
+    rest = _lines_besides_hunks(diff)
+    if diff.header and diff.names and not git_line_has(diff.git_line, diff.names):
+        # Git's header may be all of one file's diff, and these the hunks of another.
+        rest.append(diff.git_line)
+    return _digest([_digest(title), _digest(rest), _digest(sorted(map(_digest, diff.hunks)))])
+
+
+def _in_order_of_name(diffs):
     """Returns the diffs' digests. Those that write one file stay in the order that they apply."""
     by_file = {}
-    for _, names, headers, hunks, _ in files:
-        digest = _digest([_digest(names), _digest(headers), _digest(sorted(map(_digest, hunks)))])
-        name = names[0] if names[-1] == b"+++ " + NO_FILE else names[-1]
-        by_file.setdefault(name, (names, []))[1].append(digest)
+    for diff in diffs:
+        title = _title(diff)
+        is_removal = diff.names and diff.names[1] == NO_FILE
+        file = title[0] if is_removal else title[-1]
+        by_file.setdefault(file, (title, []))[1].append(_digest_of_diff(diff, title))
     return [digest for _, digests in sorted(by_file.values()) for digest in digests]
 
 
 def fingerprint(patch):
     """Returns 40 lowercase hex characters, or None if there's no diff. Raises BadPatch."""
-    files = read_files(patch)
-    return _digest(_in_order_of_name(files)).hex()[:40] if files else None
+    diffs = read_patch(patch)
+    return _digest(_in_order_of_name(diffs)).hex()[:40] if diffs else None
 
 
 def _runs(hunk):
@@ -54,20 +76,19 @@ def _runs(hunk):
     return [run for run in runs if run]
 
 
-def _rest_of_edit(file):
+def _rest_of_edit(diff):
     """Returns the lines that say what a diff does besides its hunks, if it does anything."""
-    if file.headers:
+    if rest := _lines_besides_hunks(diff):
         # Git's line names the file in the same way whether or not hunks follow.
-        names = [file.git_line] if file.git_line else file.names
-        return names + [line for line in file.headers if line != file.git_line]
+        return [diff.git_line] + rest
 
     # A plain diff can create or remove a file too. It's given the header that git would write.
-    old, new = unmarked(file.names)
+    old, new = diff.names
     if old == NO_FILE and (name := without_prefix(b"b/", new)):
-        return [prefixed_git_line(name, name), b"new file mode 100644"]
+        return [prefixed_git_line((name, name)), b"new file mode 100644"]
     if new == NO_FILE and (name := without_prefix(b"a/", old)):
-        return [prefixed_git_line(name, name), b"deleted file mode 100644"]
-    return file.names if NO_FILE in (old, new) else []
+        return [prefixed_git_line((name, name)), b"deleted file mode 100644"]
+    return _title(diff) if NO_FILE in diff.names else []
 
 
 # In a hunk as it counts in the fingerprint: a blank line, or the note of a missing newline.
@@ -76,13 +97,12 @@ BLANK_CHANGE = re.compile(rb"[-+] ?\r?|\\")
 
 def changes(patch):
     """Yields a digest of each change, and whether it's only of blank lines. Raises BadPatch."""
-    for file in read_files(patch):
-        names = _digest(file.names)
-        for hunk in file.hunks:
+    for diff in read_patch(patch):
+        title = _digest(_title(diff))
+        for hunk in diff.hunks:
             for run in _runs(hunk):
-                yield _digest([b"lines", names, *run]), all(map(BLANK_CHANGE.fullmatch, run))
-        rest = _rest_of_edit(file)
-        if rest:
+                yield _digest([b"lines", title, *run]), all(map(BLANK_CHANGE.fullmatch, run))
+        if rest := _rest_of_edit(diff):
             yield _digest([b"rest", *rest]), False
 
 

@@ -1,20 +1,28 @@
 """Reads one file's diff: git's header, and then its hunks or its binary data."""
-import collections
 import re
 
-from .names import GIT_HEADER, add_prefixes, are_name_lines, has_same_names, with_no_file
-
-# One file's diff. `git_line` may be None, and `headers` is what counts besides the names and hunks.
-# `was_bare` says whether its names had to be given a/ and b/, and is None if it alone can't tell.
-_File = collections.namedtuple("_File", "git_line names headers hunks was_bare")
+from .names import GIT_HEADER, are_name_lines, split_name_line
 
 
-def _at_file_names(lines):
+class Diff:
+    """One file's diff. It has hunks, or binary data, or blob IDs, or else only a header."""
+
+    def __init__(self):
+        self.git_line = None  # The "diff --git" line, which a plain diff doesn't have.
+        self.header = []  # Git's lines about a mode, a rename, a copy, a creation or a removal.
+        self.names = None  # The old and the new name, if there are hunks.
+        self.name_notes = None  # What follows each of those names, such as a date.
+        self.hunks = []
+        self.binary_data = []
+        self.blob_ids = None  # The index line, if it stands for binary data that's left out.
+
+
+def _at_name_lines(lines):
     return are_name_lines(lines.peek(), lines.peek(1))
 
 
-def at_file(lines):
-    return lines.peek().startswith(GIT_HEADER) or _at_file_names(lines)
+def at_diff(lines):
+    return lines.peek().startswith(GIT_HEADER) or _at_name_lines(lines)
 
 
 # The lines of git's header that are part of the edit, and those that depend on the rest of the file.
@@ -30,28 +38,28 @@ HEADER_PAIRS = (
 EMPTY_FILE_IDS = re.compile(rb"index (0+\.\.(e69de29|473a0f4)|(e69de29|473a0f4)\w*\.\.0+$)")
 
 
-def _check_pairs(lines, headers):
+def _check_pairs(lines, header):
     for pair in HEADER_PAIRS:
-        has_first, has_second = (any(line.startswith(half) for line in headers) for half in pair)
+        has_first, has_second = (any(line.startswith(half) for line in header) for half in pair)
         if has_first != has_second:
             raise lines.error("the file's header is incomplete")
 
 
 def _read_git_header(lines):
     """Returns the header's lines that count, its index line, and whether the contents change."""
-    headers, blob_ids, promises_changes = [], None, False
+    header, blob_ids, promises_changes = [], None, False
     while lines.peek().startswith(EDIT_HEADERS + BASE_HEADERS):
         line = lines.take()
         if line.startswith(EDIT_HEADERS):
-            headers.append(line)
+            header.append(line)
         elif line.startswith(b"index "):
             blob_ids = line
             promises_changes |= not EMPTY_FILE_IDS.match(line)
         else:
             promises_changes |= not line.startswith(b"similarity index 100%")
-    if headers:
-        _check_pairs(lines, headers)
-    return headers, blob_ids, promises_changes
+    if header:
+        _check_pairs(lines, header)
+    return header, blob_ids, promises_changes
 
 
 HUNK_HEADER = re.compile(rb"@@ -\d{1,18}(?:,(\d{1,18}))? \+\d{1,18}(?:,(\d{1,18}))? @@")
@@ -100,14 +108,14 @@ def _check_end_of_hunks(lines):
         raise lines.error("the hunk doesn't match the counts in its header", ahead)
 
 
-def _read_unified_diff(lines):
-    """Returns the file's `---` and `+++` lines, and its hunks."""
-    name_lines = [lines.take(), lines.take()]
-    hunks = [_read_hunk(lines)]
+def _read_unified_diff(lines, diff):
+    old, old_note = split_name_line(lines.take())
+    new, new_note = split_name_line(lines.take())
+    diff.names, diff.name_notes = (old, new), (old_note, new_note)
+    diff.hunks.append(_read_hunk(lines))
     while lines.peek().startswith(b"@@ -"):
-        hunks.append(_read_hunk(lines))
+        diff.hunks.append(_read_hunk(lines))
     _check_end_of_hunks(lines)
-    return name_lines, hunks
 
 
 BINARY_NOTICE = re.compile(rb"Binary files .* differ$")
@@ -130,35 +138,24 @@ def _read_binary_blocks(lines):
     return body
 
 
-def read_file(lines):
-    """Returns the next file's diff, and whether that ends in binary data."""
-    git_line, headers, blob_ids, promises_changes = None, [], None, False
+def read_diff(lines):
+    """Returns the next file's diff, with its names as they're written."""
+    diff = Diff()
+    blob_ids, promises_changes = None, False
     if lines.peek().startswith(GIT_HEADER):
-        git_line = lines.take()
-        headers, blob_ids, promises_changes = _read_git_header(lines)
+        diff.git_line = lines.take()
+        diff.header, blob_ids, promises_changes = _read_git_header(lines)
 
-    name_lines, hunks, is_binary = [], [], False
-    if _at_file_names(lines):
-        name_lines, hunks = _read_unified_diff(lines)
-    names = [line.partition(b"\t")[0] for line in name_lines]  # A tab sets off the file's time.
-    git_line, names, was_bare = add_prefixes(git_line, headers, names)
-
-    if hunks:
-        # This comes second, since it takes both names to show whether they have prefixes.
-        names = with_no_file(names, name_lines, hunks)
-        if headers and not has_same_names(git_line, names):
-            # Git's header may be all of one file's diff, and these the hunks of another.
-            headers.append(git_line)
+    if _at_name_lines(lines):
+        _read_unified_diff(lines, diff)
     elif lines.peek() == b"GIT binary patch":
-        headers.extend(_read_binary_blocks(lines))
-        is_binary = True
+        diff.binary_data = _read_binary_blocks(lines)
     elif blob_ids and BINARY_NOTICE.match(lines.peek()):
         # The patch leaves out the contents, so only their ids tell one edit from another.
         lines.take()
-        headers.append(blob_ids)
-    elif promises_changes or not headers:
+        diff.blob_ids = blob_ids
+    elif promises_changes or not diff.header:
         raise lines.error("expected the changes to a file")
     elif lines.at_end() and lines.unfinished:
         raise lines.error("the patch is cut short")
-
-    return _File(git_line, names or [git_line], headers, hunks, was_bare), is_binary
+    return diff

@@ -1,4 +1,8 @@
-"""The names of the files in a diff."""
+"""The names of the files in a diff, and how they count.
+
+A diff has two names, the old and the new. They count as git writes them: with a/ and b/, and with
+/dev/null for a file that's missing. Names that lack a/ and b/ are called bare.
+"""
 import re
 
 GIT_HEADER = b"diff --git "
@@ -9,21 +13,23 @@ def are_name_lines(line, next_line):
     return line.startswith(b"--- ") and next_line.startswith(b"+++ ")
 
 
-def unmarked(names):
-    return [name[len(b"--- "):] for name in names]
+def split_name_line(line):
+    """Returns the name in a `---` or `+++` line, and the date or other note that follows it."""
+    name, _, note = line[len(b"--- "):].partition(b"\t")
+    return name, note
 
 
-def may_name(names, path):
-    """Says whether a diff's line has this path, though either may lack the other's top folders."""
-    names, path = (text.partition(b"\t")[0].strip(b'"\r') for text in (names, path))
-    unprefixed = names[2:] if names.startswith((b"a/", b"b/")) else names
-    return names != NO_FILE and (
-        b"/" + path + b" " in b"/" + names + b" " or path.endswith(b"/" + unprefixed)
+def may_name(text, path):
+    """Says whether the text has this path, though either may lack the other's top folders."""
+    text, path = (each.partition(b"\t")[0].strip(b'"\r') for each in (text, path))
+    unprefixed = text[2:] if text.startswith((b"a/", b"b/")) else text
+    return text != NO_FILE and (
+        b"/" + path + b" " in b"/" + text + b" " or path.endswith(b"/" + unprefixed)
     )
 
 
-def has_same_names(git_line, names):
-    old, new = unmarked(names)
+def git_line_has(git_line, names):
+    old, new = names
     return (
         (old == NO_FILE or git_line.startswith(GIT_HEADER + old + b" "))
         and (new == NO_FILE or git_line.endswith(b" " + new))
@@ -34,7 +40,7 @@ def has_same_names(git_line, names):
 QUOTED_NAME = re.compile(rb'"(?=.*[\\ ]).*"')
 
 
-def _prefixed(prefix, name):
+def _with_prefix(prefix, name):
     if name == NO_FILE:
         return name
     return b'"' + prefix + name[1:] if QUOTED_NAME.fullmatch(name) else prefix + name
@@ -46,37 +52,57 @@ def without_prefix(prefix, name):
     return quote + name[len(quote + prefix):] if name.startswith(quote + prefix) else None
 
 
-def prefixed_git_line(old, new):
-    return GIT_HEADER + _prefixed(b"a/", old) + b" " + _prefixed(b"b/", new)
+def _with_prefixes(names):
+    old, new = names
+    return _with_prefix(b"a/", old), _with_prefix(b"b/", new)
 
 
-def _prefixed_names(names):
-    old, new = unmarked(names)
-    return [b"--- " + _prefixed(b"a/", old), b"+++ " + _prefixed(b"b/", new)]
+def prefixed_git_line(bare_names):
+    return GIT_HEADER + b" ".join(_with_prefixes(bare_names))
 
 
-def _are_bare(names):
-    """Says whether the `---` and `+++` lines lack a/ and b/, or returns None if they can't tell."""
-    old, new = unmarked(names)
-    old_start, new_start = (name.removeprefix(b'"')[:2] for name in (old, new))
-    if NO_FILE in (old, new):
-        return None if old_start == b"a/" or new_start == b"b/" else True
-    return {old_start, new_start} != {b"a/", b"b/"}  # git diff -R swaps them.
+def _look_prefixed(names):
+    old, new = names
+    starts = old.removeprefix(b'"')[:2], new.removeprefix(b'"')[:2]
+    if NO_FILE in names:
+        return starts[0] == b"a/" or starts[1] == b"b/"
+    return starts in ((b"a/", b"b/"), (b"b/", b"a/"))  # git diff -R swaps them.
+
+
+def _are_bare(names, others_are_bare):
+    """Beside /dev/null, an a/ or a b/ could be a folder, so there the other names decide."""
+    return (others_are_bare and NO_FILE in names) or not _look_prefixed(names)
+
+
+def _plain_diffs_are_bare(diffs):
+    """Says whether one of the plain diffs shows that it's bare, and none shows that it isn't."""
+    has_bare = False
+    for diff in diffs:
+        # Git's diffs have no say, or --no-prefix would change a diff that a commit's message quotes.
+        if diff.git_line:
+            continue
+        if not _look_prefixed(diff.names):
+            has_bare = True
+        elif NO_FILE not in diff.names:
+            return False
+    return has_bare
 
 
 # Two names on one line, wherever the first ends.
 PREFIXED_NAMES = re.compile(rb'"?a/.* "?b/|"?b/.* "?a/')
 
 
-def _bare_git_names(git_line, headers, names):
-    """Returns the two names in git's line if they lack a/ and b/, or else None."""
-    both = git_line[len(GIT_HEADER):]
+def _bare_names_in_git_line(diff):
+    """Returns the two names in git's line if they're bare, or else None."""
+    both = diff.git_line[len(GIT_HEADER):]
     # A rename or a copy repeats its names, and never with the prefixes.
-    moved = [line.split(b" ", 2)[2] for line in headers if line.startswith((b"rename ", b"copy "))]
+    moved = [
+        line.split(b" ", 2)[2] for line in diff.header if line.startswith((b"rename ", b"copy "))
+    ]
     if len(moved) == 2 and b" ".join(moved) == both:
         return moved
-    if names and b" ".join(unmarked(names)) == both:
-        return unmarked(names) if _are_bare(names) else None
+    if diff.names and b" ".join(diff.names) == both:
+        return None if _look_prefixed(diff.names) else diff.names
 
     # Any other commit has one name twice, so the middle space parts them, and prefixes would make
     # them differ. For two paths that git compared outside a repository, that space is a guess.
@@ -87,58 +113,59 @@ def _bare_git_names(git_line, headers, names):
     return old, new
 
 
-def add_prefixes(git_line, headers, names):
-    """Returns git's line and the names as they'd be with a/ and b/, and whether they were bare."""
-    if not headers and names and names[0].startswith(b"--- a/") and names[1].startswith(b"+++ b/"):
-        return git_line, names, False  # Most diffs are like this, and the checks read each often.
+def _add_prefixes_to_git_diff(diff):
+    """Git's line decides for its own file, but the names below it may be another's plain diff."""
+    bare_names = _bare_names_in_git_line(diff)
+    if bare_names:
+        diff.git_line = prefixed_git_line(bare_names)
+    if not diff.names:
+        return
 
-    is_bare = _are_bare(names) if names else None
-    if git_line:
-        # Git's line decides for its own names, but these may be those of another file's plain diff.
-        git_names = _bare_git_names(git_line, headers, names)
-        if git_names:
-            git_line = prefixed_git_line(*git_names)
-            if all(name in (own, NO_FILE) for name, own in zip(unmarked(names), git_names)):
-                is_bare = True
-        elif is_bare and has_same_names(git_line, names):
-            is_bare = False
-        if is_bare is None:
-            is_bare = git_names is not None
-    return git_line, _prefixed_names(names) if is_bare and names else names, is_bare
-
-
-def settle_prefixes(files):
-    """Takes a created b/f or a removed a/f for a whole path, if the other plain diffs are bare."""
-    # Git's diffs have no say, or --no-prefix would change a diff that a commit's message quotes.
-    if {file.was_bare for file in files if not file.git_line} != {True, None}:
-        return files
-    return [
-        file._replace(names=_prefixed_names(file.names)) if file.was_bare is None else file
-        for file in files
-    ]
+    if bare_names:
+        old, new = diff.names
+        are_its_own = old in (bare_names[0], NO_FILE) and new in (bare_names[1], NO_FILE)
+        are_bare = are_its_own or _are_bare(diff.names, others_are_bare=True)
+    else:
+        are_bare = not (_look_prefixed(diff.names) or git_line_has(diff.git_line, diff.names))
+    if are_bare:
+        diff.names = _with_prefixes(diff.names)
 
 
 # diff -N dates a missing file at the start of 1970, in local time. Subversion uses a word.
-MISSING_FILE_TIME = re.compile(
-    rb"[^\t]*\t(1970-01-01|1969-12-31"
+MISSING_FILE_NOTE = re.compile(
+    rb"1970-01-01|1969-12-31"
     rb"|Thu Jan [ 0]?1 \S+ 1970|Wed Dec 31 \S+ 1969"
     rb"|0?1 Jan 1970|31 Dec 1969"
-    rb"|(.*\t)?\(nonexistent\))"
+    rb"|(.*\t)?\(nonexistent\)"
 )
 
 
-def _is_missing(name_line, hunks):
-    """Says whether a `---` or `+++` line marks its file as missing, and that side has no line."""
-    return MISSING_FILE_TIME.match(name_line) and not any(
-        line.startswith((b" ", name_line[:1])) for hunk in hunks for line in hunk
+def _is_missing(note, hunks, mark):
+    """Says whether one side's file is missing. `mark` begins the lines that only that side has."""
+    return MISSING_FILE_NOTE.match(note) and not any(
+        line.startswith((b" ", mark)) for hunk in hunks for line in hunk
     )
 
 
-def with_no_file(names, name_lines, hunks):
-    """Puts /dev/null in place of a missing file's name, unless that would leave no name."""
-    old, new = names
-    if _is_missing(name_lines[1], hunks) and old != b"--- " + NO_FILE:
-        return [old, b"+++ " + NO_FILE]
-    if _is_missing(name_lines[0], hunks) and new != b"+++ " + NO_FILE:
-        return [b"--- " + NO_FILE, new]
-    return names
+def _with_no_file(diff):
+    """Returns the names with /dev/null for a missing file, unless that would leave no name."""
+    (old, new), (old_note, new_note) = diff.names, diff.name_notes
+    if old != NO_FILE and _is_missing(new_note, diff.hunks, b"+"):
+        return old, NO_FILE
+    if new != NO_FILE and _is_missing(old_note, diff.hunks, b"-"):
+        return NO_FILE, new
+    return diff.names
+
+
+def normalize_names(diffs):
+    """Changes the names and git's line in each of a patch's diffs to the form in which they count."""
+    plain_diffs_are_bare = _plain_diffs_are_bare(diffs)
+    for diff in diffs:
+        if diff.git_line:
+            _add_prefixes_to_git_diff(diff)
+        elif _are_bare(diff.names, others_are_bare=plain_diffs_are_bare):
+            diff.names = _with_prefixes(diff.names)
+
+        # This comes second, since it takes both names to show whether they have prefixes.
+        if diff.names:
+            diff.names = _with_no_file(diff)

@@ -2,10 +2,10 @@
 import collections
 import re
 
-from .diffs import BINARY_DATA, BINARY_NOTICE, EDIT_HEADERS, at_file
+from .diffs import BINARY_DATA, BINARY_NOTICE, EDIT_HEADERS, at_diff
 from .lines import Lines
 from .mail import ENCODING_HEADER, UNDECODED
-from .names import GIT_HEADER, are_name_lines, may_name, unmarked
+from .names import GIT_HEADER, are_name_lines, may_name, split_name_line
 
 # Subversion, CVS and quilt put these two lines above each file's diff.
 INDEX_LINES = re.compile(rb"Index: (.*?)\r?\n=+\r?$")
@@ -20,7 +20,7 @@ def _index_lacks_diff(lines):
         if INDEX_LINES.match(line + b"\n" + next_line):
             return True
         if are_name_lines(line, next_line):
-            return not any(may_name(name, path) for name in unmarked([line, next_line]))
+            return not any(may_name(split_name_line(each)[0], path) for each in (line, next_line))
         if line.startswith(GIT_HEADER) and may_name(line[len(GIT_HEADER):], path):
             return False
         ahead += 1
@@ -106,19 +106,19 @@ class Text:
     def skip_above_diffs(self):
         """Skips to the first diff, or to the end if there's none."""
         lines = self._lines
-        while not (lines.at_end() or at_file(lines)):
+        while not (lines.at_end() or at_diff(lines)):
             if sign := _sign_at(lines):
                 self._report(sign)
             if lines.take_text() in (b"---", b"---\r") and self._pending:
                 self._forget_quotes()
 
-    def skip_below_diff(self, is_binary):
-        """Skips to the next diff or to the end. `is_binary` says that binary data came last."""
+    def skip_below_diff(self, diff):
+        """Skips to the next diff, or to the end."""
         lines = self._lines
-        self._skip_edge_of_diff(is_binary)
+        self._skip_edge_of_diff(is_binary=bool(diff.binary_data))
         has_ended = False
         while not lines.at_end():
-            if at_file(lines):
+            if at_diff(lines):
                 if has_ended:
                     raise lines.error("the file holds more than one patch")
                 return
@@ -160,7 +160,7 @@ class Text:
             return
         # Binary data ends with an empty line. One that ends a hunk is context, and sets nothing off.
         has_separator, follows_empty_line = False, is_binary
-        while not at_file(lines):
+        while not at_diff(lines):
             line, sign = lines.peek(), _sign_at(lines)
             if NEXT_PATCH.match(line) or RANGE_DIFF.match(line):
                 return
