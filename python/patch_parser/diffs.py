@@ -22,15 +22,16 @@ def _at_name_lines(lines):
 
 
 def at_diff(lines):
-    return lines.peek().startswith(GIT_HEADER) or _at_name_lines(lines)
+    line = lines.peek()
+    return line.startswith(GIT_HEADER) or are_name_lines(line, lines.peek(1))
 
 
-# The lines of git's header that are part of the edit, and those that depend on the rest of the file.
+# The lines of git's header that are part of the edit. The others depend on the rest of the file.
 EDIT_HEADERS = (
     b"old mode ", b"new mode ", b"new file mode ", b"deleted file mode ",
     b"rename from ", b"rename to ", b"copy from ", b"copy to ",
 )
-BASE_HEADERS = (b"index ", b"similarity index ", b"dissimilarity index ")
+ALL_HEADERS = EDIT_HEADERS + (b"index ", b"similarity index ", b"dissimilarity index ")
 HEADER_PAIRS = (
     (b"old mode ", b"new mode "), (b"rename from ", b"rename to "), (b"copy from ", b"copy to "),
 )
@@ -48,7 +49,7 @@ def _check_pairs(lines, header):
 def _read_git_header(lines):
     """Returns the header's lines that count, its index line, and whether the contents change."""
     header, blob_ids, promises_changes = [], None, False
-    while lines.peek().startswith(EDIT_HEADERS + BASE_HEADERS):
+    while lines.peek().startswith(ALL_HEADERS):
         line = lines.take()
         if line.startswith(EDIT_HEADERS):
             header.append(line)
@@ -77,7 +78,7 @@ def _read_hunk(lines):
     lines.take()
 
     # Only the counts say where a hunk ends: "--- x" inside one is a removed line.
-    old_left, new_left = (int(count) for count in header.groups(b"1"))
+    old_left, new_left = map(int, header.groups(b"1"))
     body = []
     while old_left or new_left:
         if lines.at_end():
@@ -101,9 +102,8 @@ def _read_hunk(lines):
 def _check_end_of_hunks(lines):
     """Refuses lines that look like more of the last hunk. A signature begins with two dashes."""
     ahead = 0
-    while lines.has(ahead) and not lines.peek(ahead):
+    while not (line := lines.peek(ahead)) and lines.has(ahead):
         ahead += 1
-    line = lines.peek(ahead)
     if line.startswith((b" ", b"+", b"-", b"\\")) and not line.startswith(b"--"):
         raise lines.error("the hunk doesn't match the counts in its header", ahead)
 

@@ -157,6 +157,8 @@ def _check_later_mails(saved, body):
 def decode(saved, has_later_mail):
     """Returns the lines as they were before any flowing, and where each begins in `saved`."""
     body = next((at + 1 for at, line in enumerate(saved[:-1]) if line in EMPTY_LINES), 0)
+    if not body:
+        return saved, range(len(saved))  # There's no header to read.
     content_type = _ContentType(saved[:body])
     if not content_type.is_flowed:
         if content_type.is_multipart or content_type.is_mail or has_later_mail:

@@ -158,7 +158,7 @@ def _with_no_file(diff):
 
 
 def normalize_names(diffs):
-    """Changes the names and git's line in each of a patch's diffs to the form in which they count."""
+    """Puts the names and git's line of each of a patch's diffs in the form in which they count."""
     plain_diffs_are_bare = _plain_diffs_are_bare(diffs)
     for diff in diffs:
         if diff.git_line:
@@ -167,5 +167,5 @@ def normalize_names(diffs):
             diff.names = _with_prefixes(diff.names)
 
         # This comes second, since it takes both names to show whether they have prefixes.
-        if diff.names:
+        if diff.names and any(diff.name_notes):
             diff.names = _with_no_file(diff)

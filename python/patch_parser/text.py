@@ -115,6 +115,8 @@ class Text:
     def skip_below_diff(self, diff):
         """Skips to the next diff, or to the end."""
         lines = self._lines
+        if (lines.at_end() and not lines.unfinished) or at_diff(lines):
+            return  # Most diffs have no text below them.
         self._skip_edge_of_diff(is_binary=bool(diff.binary_data))
         has_ended = False
         while not lines.at_end():
@@ -137,6 +139,8 @@ class Text:
             if sign and sign.kind is not FRAGMENT:
                 self._report(sign)
 
+        if not self._pending:
+            return
         for kind in (MISSING_DIFF, FRAGMENT, MENTION):
             if kind in self._pending and (has_diffs or kind.counts_alone):
                 raise self._pending[kind]
@@ -154,10 +158,8 @@ class Text:
         }
 
     def _skip_edge_of_diff(self, is_binary):
-        """Skips to the next diff, or to where the mail goes on, and refuses what's left of an edit."""
+        """Skips to the next diff or to where the mail goes on, and refuses remains of an edit."""
         lines = self._lines
-        if lines.at_end() and not lines.unfinished:
-            return
         # Binary data ends with an empty line. One that ends a hunk is context, and sets nothing off.
         has_separator, follows_empty_line = False, is_binary
         while not at_diff(lines):
