@@ -1,8 +1,6 @@
 // Reads an exported commit's ID, and the IDs of the commits that its message says it reverts.
-// It also says which patches could be taken for their own reverts.
 import ./mail
-import ./patches { FileDiff, Kind }
-import ./rewrites
+import ./patches
 import ./subjects
 
 pub type Id = List<u8>
@@ -89,18 +87,4 @@ pub fn ids_in(saved: [u8]) -> Ids {
   commits = mails_in(contents).filter(is_commit)
   first = commits.first() else return Ids {}
   Ids { own: own_id(first), reverted: commits.flat_map(reverted_by) }
-}
-
-fn sorted_lines(file: FileDiff, kind: Kind) -> List<List<u8>> {
-  lines = file.hunks.flat_map(hunk => hunk.lines.filter(line => line.kind == kind))
-  lines.map(line => line.text).sorted()
-}
-
-// Whether each file gets back just the lines that it loses, apart from their order and their
-// blanks.
-pub fn only_moves(contents: [u8]) -> Bool {
-  patch = patches.parse(contents) catch _ { return false }  // It has failed the checks.
-  files = rewrites.replace_blanks(patch, " ").files
-  not files.is_empty()
-    and files.all(file => sorted_lines(file, :removed) == sorted_lines(file, :added))
 }

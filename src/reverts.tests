@@ -90,21 +90,6 @@ test "no bytes are too odd to read IDs from" (start: List<u8>, end: List<u8>, si
   _ = ids_in(concat([start, whole.first_bytes(size), end]))
 }
 
-test "a patch only moves lines if each file gets back what it loses" {
-  names = "--- a/f\n+++ b/f\n"
-  (hunks, expected) = each(
-    ("@@ -1 +1 @@\n-  a\n+\ta\n", true),
-    ("@@ -1,2 +0,0 @@\n-a\n-b\n@@ -9 +7,3 @@\n+b\n c\n+a\n", true),
-    ("@@ -1 +1 @@\n-a\n+ a\n", false),
-    ("@@ -1 +1,2 @@\n-a\n+a\n+a\n", false),
-    ("@@ -1 +0,0 @@\n-a\n--- a/g\n+++ b/g\n@@ -0,0 +1 @@\n+a\n", false),
-    ("@@ -1 +1 @@\n-a\n", false),
-    ("", false),
-  )
-
-  expect only_moves(names + hunks) == expected
-}
-
 // What people paste into a message. A removed "--" looks like the message's end, and a removed "- "
 // like a signature.
 table Paste   | text: Str {

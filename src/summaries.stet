@@ -2,6 +2,7 @@
 import grants
 import ./fingerprints
 import ./groups { Member }
+import ./rearrangements
 import ./reverts { Id }
 import ./subjects
 import ./survey { Survey }
@@ -19,7 +20,7 @@ fn summary(patch: Member, contents: [u8]) -> Summary {
     subject: subjects.of_mail(contents),
     fingerprint: patch.fingerprint,
     changes: verdicts.tally(fingerprints.changes_of(contents)),
-    only_moves: reverts.only_moves(contents),
+    is_rearrangement: rearrangements.is_rearrangement(contents),
   }
 }
 
@@ -32,10 +33,13 @@ pub fn of_inbox(folder: grants.Readable, found: Survey) -> List<Summary> {
   found.patches.map(patch => summary(patch, folder.read(patch.name)))
 }
 
-data Others { reverted: List<Id> = [], refused: Set<Id> = Set() }
+data SkippedAndRefusedIds {
+  reverted: List<Id> = [],   // The commits that those files revert.
+  refused: Set<Id> = Set(),  // The commits whose own files were refused.
+}
 
 // A commit that was skipped or refused may still give its ID, and say what it reverts.
-fn ids_in_others(folder: grants.Readable, found: Survey) -> Others {
+fn ids_in_skipped_and_refused(folder: grants.Readable, found: Survey) -> SkippedAndRefusedIds {
   claim if succeeds {
     every reverts.ids_in(_) returned read_ids {
       every id in read_ids.reverted { result.reverted.has(id) }
@@ -46,10 +50,10 @@ fn ids_in_others(folder: grants.Readable, found: Survey) -> Others {
   files = folder.list(".").filter(file => file.stat.kind == :file)
   names = Set.of(files.map(file => file.name))
 
-  var others = Others {}
+  var all_ids = SkippedAndRefusedIds {}
   for name in found.skipped {
     if names.has(name) {
-      others.reverted.append(reverts.ids_in(folder.read(name)).reverted)
+      all_ids.reverted.append(reverts.ids_in(folder.read(name)).reverted)
     }
   }
 
@@ -59,11 +63,11 @@ fn ids_in_others(folder: grants.Readable, found: Survey) -> Others {
     // That it can't be read may be why it was refused, which the user is told.
     contents = folder.read(refusal.name) catch _ { continue }
     ids = reverts.ids_in(contents)
-    others.reverted.extend(ids.reverted)
-    if ids.own is some(id) { others.refused.add(id) }
+    all_ids.reverted.extend(ids.reverted)
+    if ids.own is some(id) { all_ids.refused.add(id) }
   }
 
-  others
+  all_ids
 }
 
 pub fn of_history(folder: grants.Readable, found: Survey) -> History {
@@ -81,8 +85,8 @@ pub fn of_history(folder: grants.Readable, found: Survey) -> History {
     }
   }
 
-  others = ids_in_others(folder, found)
-  var commits = List<Commit>(), reverted = Set.of(others.reverted)
+  skipped_and_refused = ids_in_skipped_and_refused(folder, found)
+  var commits = List<Commit>(), reverted = Set.of(skipped_and_refused.reverted)
   for patch in found.patches {
     contents = folder.read(patch.name)
     ids = reverts.ids_in(contents)
@@ -90,5 +94,5 @@ pub fn of_history(folder: grants.Readable, found: Survey) -> History {
     commits.push(Commit { id: ids.own, patch: summary(patch, contents), reverts: ids.reverted })
   }
 
-  History(commits, reverted, not found.refused.is_empty(), others.refused)
+  History(commits, reverted, not found.refused.is_empty(), skipped_and_refused.refused)
 }

@@ -11,7 +11,7 @@ pub data Summary {
   subject: Text,
   fingerprint: Text,
   changes: Map<Change, Times>,
-  only_moves: Bool = false,  // It adds just the lines that it removes, apart from their blanks.
+  is_rearrangement: Bool = false,  // It only moves lines or resizes their blanks.
 }
 
 pub type Times = Int where it >= 1
@@ -135,10 +135,10 @@ pub spec fn History.takes_out(self, commit: Commit, patch: Summary) -> Bool {
 pub spec fn History.stands_in(self, commit: Commit, patch: Summary) -> Bool {
   is_refused = any id in commit.reverts { @refused_ids.has(id) }
   is_reworded = commit.patch.fingerprint != patch.fingerprint and any other in @commits {
-    other.id is some(id) and commit.reverts.has(id) and other.patch.only_moves
+    other.id is some(id) and commit.reverts.has(id) and other.patch.is_rearrangement
   }
 
-  patch.only_moves
+  patch.is_rearrangement
     and has_patch(commit.patch, patch)
     and (is_refused or is_reworded)
     and not @takes_out(commit, patch)
@@ -175,10 +175,10 @@ fn History.reverts_patch(self, commit: Commit, patch: Summary) -> Bool {
 fn History.is_stand_in(self, commit: Commit, patch: Summary) -> Bool {
   claim result == @stands_in(commit, patch)
 
-  if not patch.only_moves { return false }
+  if not patch.is_rearrangement { return false }
   is_refused = commit.reverts.any(id => @refused_ids.has(id))
   is_reworded = commit.patch.fingerprint != patch.fingerprint
-    and commit.reverts.any(id => @with_id(id).any(at => @commits[at].patch.only_moves))
+    and commit.reverts.any(id => @with_id(id).any(at => @commits[at].patch.is_rearrangement))
   (is_refused or is_reworded) and commit.patch.has(patch) and not @reverts_patch(commit, patch)
 }
 

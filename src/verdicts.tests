@@ -9,16 +9,16 @@ data Drawn {
   fingerprint: Small,
   changes: Several<Small>,
   reverts: Several<Small> = [],
-  only_moves: Bool = false,
+  is_rearrangement: Bool = false,
 }
 
-fn summary(fingerprint: u8, changes: [Small], only_moves: Bool = false) -> Summary {
+fn summary(fingerprint: u8, changes: [Small], is_rearrangement: Bool = false) -> Summary {
   Summary {
     name: "p",
     subject: "",
     fingerprint: "{fingerprint}",
     changes: tally(changes.map(number => Change { digest: [number], is_blank: number == 0 })),
-    only_moves,
+    is_rearrangement,
   }
 }
 
@@ -34,7 +34,7 @@ fn history_of(
   History(
     commits.map(drawn => Commit {
       id: drawn.id.map(id => List.filled(1, u8(id))),
-      patch: summary(drawn.fingerprint, drawn.changes, drawn.only_moves),
+      patch: summary(drawn.fingerprint, drawn.changes, drawn.is_rearrangement),
       reverts: ids_of(drawn.reverts),
     }),
     Set.of(ids_of(reverted) + commits.flat_map(drawn => ids_of(drawn.reverts))),
@@ -81,9 +81,9 @@ fn model_verdicts(
     return verdicts.filter(verdict => verdict == :partly)
   }
 
-  if patch.only_moves and holders.has(commit) {
+  if patch.is_rearrangement and holders.has(commit) {
     if refused.any(id => commit.reverts.has(id)) { return [:reverted] }
-    if targets.any(target => target.only_moves) and not verdicts.has(:applied) {
+    if targets.any(target => target.is_rearrangement) and not verdicts.has(:applied) {
       return [:reverted]
     }
   }
@@ -104,7 +104,7 @@ test "a patch gets the first verdict that fits, with all the commits that fit it
   verdict = in_order.first_where(first => fitted.any(all => all.has(first))) else last_resort
 
   history = history_of(commits, reverted, has_refused, refused)
-  mailed = summary(patch.fingerprint, patch.changes, patch.only_moves)
+  mailed = summary(patch.fingerprint, patch.changes, patch.is_rearrangement)
   finding = history.judge(mailed)
   expect finding.verdict == verdict
   expect finding.positions.map(at => Int(at))
