@@ -52,7 +52,7 @@ fn Summary.has_all_of(self, patch: Summary) -> Bool {
   not patch.changes.is_empty() and patch.changes.all((change, times) => @times(change) >= times)
 }
 
-fn Summary.has(self, patch: Summary) -> Bool {
+fn Summary.has_patch(self, patch: Summary) -> Bool {
   claim result == has_patch(self, patch)
 
   @fingerprint == patch.fingerprint or @has_all_of(patch)
@@ -156,10 +156,6 @@ pub spec fn History.supports(self, verdict: Verdict, patch: Summary, commit: Com
   }
 }
 
-fn History.stands(self, commit: Commit) -> Bool {
-  not (commit.id is some(id) and @reverted.has(id))
-}
-
 fn History.with_id(self, id: Id) -> [Size] {
   from self
 
@@ -169,29 +165,52 @@ fn History.with_id(self, id: Id) -> [Size] {
 fn History.reverts_patch(self, commit: Commit, patch: Summary) -> Bool {
   claim result == @takes_out(commit, patch)
 
-  commit.reverts.any(id => @with_id(id).any(at => @commits[at].patch.has(patch)))
+  commit.reverts.any(id => @with_id(id).any(at => @commits[at].patch.has_patch(patch)))
 }
 
-fn History.is_stand_in(self, commit: Commit, patch: Summary) -> Bool {
-  claim result == @stands_in(commit, patch)
+// A reverted commit can't show that it has a rearrangement if its file was refused, or if git
+// worded that in another way than the mail does.
+fn History.may_revert_patch(self, commit: Commit, patch: Summary) -> Bool {
+  claim (result and not @takes_out(commit, patch)) == @stands_in(commit, patch)
 
   if not patch.is_rearrangement { return false }
   is_refused = commit.reverts.any(id => @refused_ids.has(id))
   is_reworded = commit.patch.fingerprint != patch.fingerprint
     and commit.reverts.any(id => @with_id(id).any(at => @commits[at].patch.is_rearrangement))
-  (is_refused or is_reworded) and commit.patch.has(patch) and not @reverts_patch(commit, patch)
+  (is_refused or is_reworded) and commit.patch.has_patch(patch)
+}
+
+// What the reverts make of a commit, for one patch. A rearrangement can read the same backwards, so
+// a commit that has the patch may be the very one that took it out.
+type Role =
+  | undone           // Another commit reverts it.
+  | revert           // It reverts a commit that has the patch.
+  | presumed_revert  // It has the patch, and reverts a commit that can't show whether it does too.
+  | ordinary
+
+fn History.role(self, commit: Commit, patch: Summary) -> Role {
+  if commit.id is some(id) and @reverted.has(id) { return :undone }
+  if @reverts_patch(commit, patch) { return :revert }
+  if @may_revert_patch(commit, patch) { :presumed_revert } else { :ordinary }
+}
+
+// A presumed revert is shown in place of the commit that it undid.
+table can_support(role: Role, verdict: Verdict) -> Bool {
+  :ordinary                   | :applied or :likely => true
+  :undone or :presumed_revert | :reverted           => true
+  :ordinary or :revert        | :partly             => true
+  _                           | _                   => false
 }
 
 fn History.fits(self, verdict: Verdict, patch: Summary, commit: Commit) -> Bool {
   claim result == @supports(verdict, patch, commit)
 
-  is_same = commit.patch.fingerprint == patch.fingerprint
-  stands = @stands(commit) and not @is_stand_in(commit, patch)
+  if not can_support(@role(commit, patch), verdict) { return false }
   match verdict {
-    :applied => stands and is_same and not @reverts_patch(commit, patch)
-    :likely => stands and commit.patch.has_all_of(patch) and not @reverts_patch(commit, patch)
-    :reverted => not stands and commit.patch.has(patch)
-    :partly => stands and commit.patch.has_some_of(patch)
+    :applied => commit.patch.fingerprint == patch.fingerprint
+    :likely => commit.patch.has_all_of(patch)
+    :reverted => commit.patch.has_patch(patch)
+    :partly => commit.patch.has_some_of(patch)
     :new | :unknown => false
   }
 }
