@@ -1,6 +1,7 @@
 // Says whether a patch has been applied, going by the commits in a history.
 import ./fingerprints { Change }
 import ./reverts { Id }
+import ./verdict_rules as rules
 
 // These are in the order that the totals give them.
 pub type Verdict = applied | likely | reverted | partly | new | unknown
@@ -28,38 +29,23 @@ pub fn tally(changes: [Change]) -> Map<Change, Times> {
   times
 }
 
-// The commit makes each of the patch's changes at least as often, and there is one.
-pub spec fn has_all(commit: Summary, patch: Summary) -> Bool {
-  patch.changes.size > 0 and every change, times in patch.changes {
-    commit.changes.get(change) is some(found) and found >= times
-  }
-}
-
-spec fn has_patch(commit: Summary, patch: Summary) -> Bool {
-  commit.fingerprint == patch.fingerprint or has_all(commit, patch)
-}
-
-spec fn has_some(commit: Summary, patch: Summary) -> Bool {
-  any change, _ in patch.changes { commit.changes.has(change) and not change.is_blank }
-}
-
 fn Summary.times(self, change: Change) -> Int { @changes.get(change) else 0 }
 
 // A patch with no change is matched by its fingerprint alone.
 fn Summary.has_all_of(self, patch: Summary) -> Bool {
-  claim result == has_all(self, patch)
+  claim result == rules.has_all_of(self, patch)
 
   not patch.changes.is_empty() and patch.changes.all((change, times) => @times(change) >= times)
 }
 
 fn Summary.has_patch(self, patch: Summary) -> Bool {
-  claim result == has_patch(self, patch)
+  claim result == rules.has_patch(self, patch)
 
   @fingerprint == patch.fingerprint or @has_all_of(patch)
 }
 
 fn Summary.has_some_of(self, patch: Summary) -> Bool {
-  claim result == has_some(self, patch)
+  claim result == rules.has_some_of(self, patch)
 
   patch.changes.any((change, _) => not change.is_blank and @changes.has(change))
 }
@@ -118,52 +104,14 @@ pub fn History.new(
   History { commits, reverted, has_refused, refused_ids, by_id, by_fingerprint, by_change }
 }
 
-pub spec fn History.is_undone(self, commit: Commit) -> Bool {
-  any id in @reverted { commit.id == id }
-}
+fn History.is_undone(self, commit: Commit) -> Bool {
+  claim result == rules.is_undone(self, commit)
 
-// The commit reverts one that has the patch. It can have the patch too, since a move or a change of
-// indentation reads the same backwards.
-pub spec fn History.takes_out(self, commit: Commit, patch: Summary) -> Bool {
-  any other in @commits {
-    other.id is some(id) and commit.reverts.has(id) and has_patch(other.patch, patch)
-  }
-}
-
-// The same, where the reverted commit can't show that it has the patch. It was refused, or git
-// worded its move in another way. The revert then stands in for it.
-pub spec fn History.stands_in(self, commit: Commit, patch: Summary) -> Bool {
-  is_refused = any id in commit.reverts { @refused_ids.has(id) }
-  is_reworded = commit.patch.fingerprint != patch.fingerprint and any other in @commits {
-    other.id is some(id) and commit.reverts.has(id) and other.patch.is_rearrangement
-  }
-
-  patch.is_rearrangement
-    and has_patch(commit.patch, patch)
-    and (is_refused or is_reworded)
-    and not @takes_out(commit, patch)
-}
-
-// The commit belongs below the verdict, if that's the one that the patch gets.
-pub spec fn History.supports(self, verdict: Verdict, patch: Summary, commit: Commit) -> Bool {
-  if @is_undone(commit) or @stands_in(commit, patch) {
-    verdict == :reverted and has_patch(commit.patch, patch)
-  } else {
-    puts_in = not @takes_out(commit, patch)
-    (verdict == :applied and puts_in and commit.patch.fingerprint == patch.fingerprint)
-      or (verdict == :likely and puts_in and has_all(commit.patch, patch))
-      or (verdict == :partly and has_some(commit.patch, patch))
-  }
-}
-
-fn History.with_id(self, id: Id) -> [Size] {
-  from self
-
-  if @by_id.get(id) is some(positions) { positions } else { [] }
+  commit.id is some(id) and @reverted.has(id)
 }
 
 fn History.reverts_patch(self, commit: Commit, patch: Summary) -> Bool {
-  claim result == @takes_out(commit, patch)
+  claim result == rules.reverts_patch(self, commit, patch)
 
   commit.reverts.any(id => @with_id(id).any(at => @commits[at].patch.has_patch(patch)))
 }
@@ -171,7 +119,7 @@ fn History.reverts_patch(self, commit: Commit, patch: Summary) -> Bool {
 // A reverted commit can't show that it has a rearrangement if its file was refused, or if git
 // worded that in another way than the mail does.
 fn History.may_revert_patch(self, commit: Commit, patch: Summary) -> Bool {
-  claim (result and not @takes_out(commit, patch)) == @stands_in(commit, patch)
+  claim result == rules.may_revert_patch(self, commit, patch)
 
   if not patch.is_rearrangement { return false }
   is_refused = commit.reverts.any(id => @refused_ids.has(id))
@@ -189,7 +137,7 @@ type Role =
   | ordinary
 
 fn History.role(self, commit: Commit, patch: Summary) -> Role {
-  if commit.id is some(id) and @reverted.has(id) { return :undone }
+  if @is_undone(commit) { return :undone }
   if @reverts_patch(commit, patch) { return :revert }
   if @may_revert_patch(commit, patch) { :presumed_revert } else { :ordinary }
 }
@@ -202,8 +150,8 @@ table can_support(role: Role, verdict: Verdict) -> Bool {
   _                           | _                   => false
 }
 
-fn History.fits(self, verdict: Verdict, patch: Summary, commit: Commit) -> Bool {
-  claim result == @supports(verdict, patch, commit)
+fn History.supports(self, verdict: Verdict, patch: Summary, commit: Commit) -> Bool {
+  claim result == rules.supports(self, verdict, patch, commit)
 
   if not can_support(@role(commit, patch), verdict) { return false }
   match verdict {
@@ -213,6 +161,12 @@ fn History.fits(self, verdict: Verdict, patch: Summary, commit: Commit) -> Bool 
     :partly => commit.patch.has_some_of(patch)
     :new | :unknown => false
   }
+}
+
+fn History.with_id(self, id: Id) -> [Size] {
+  from self
+
+  if @by_id.get(id) is some(positions) { positions } else { [] }
 }
 
 fn History.with_fingerprint(self, fingerprint: Str) -> [Size] {
@@ -228,7 +182,7 @@ fn History.with_change(self, change: Change) -> [Size] {
 // A commit that has all of a patch's changes has the rarest of them.
 fn History.with_rarest_change(self, patch: Summary) -> [Size] {
   claim every at, commit in @commits {
-    if has_all(commit.patch, patch) { result.has(at) }
+    if rules.has_all_of(commit.patch, patch) { result.has(at) }
   }
 
   changes = patch.changes.keys()
@@ -239,7 +193,7 @@ fn History.with_rarest_change(self, patch: Summary) -> [Size] {
 // The commits that are worth a look, so that a patch needn't be compared with them all.
 fn History.candidates(self, verdict: Verdict, patch: Summary) -> List<Size> {
   claim every at, commit in @commits {
-    if @supports(verdict, patch, commit) { result.has(at) }
+    if rules.supports(self, verdict, patch, commit) { result.has(at) }
   }
 
   match verdict {
@@ -263,24 +217,24 @@ pub spec fn History.are_supporters(
 ) -> Bool {
   (every at in 1..positions.size { positions[at - 1] < positions[at] })
     and (every at in positions {
-      at < @commits.size and @supports(verdict, patch, @commits[at])
+      at < @commits.size and rules.supports(self, verdict, patch, @commits[at])
     })
     and (every at, commit in @commits {
-      if @supports(verdict, patch, commit) { positions.has(at) }
+      if rules.supports(self, verdict, patch, commit) { positions.has(at) }
     })
 }
 
-fn History.fitting(self, verdict: Verdict, patch: Summary) -> List<Size> {
+fn History.supporters(self, verdict: Verdict, patch: Summary) -> List<Size> {
   claim @are_supporters(result, verdict, patch)
 
   var positions = @candidates(verdict, patch)
   positions.sort()
   positions.dedup()
   prove every at, commit in @commits {
-    if @supports(verdict, patch, commit) { positions.has(at) }
+    if rules.supports(self, verdict, patch, commit) { positions.has(at) }
   }
 
-  positions.filter(at => @fits(verdict, patch, @commits[at]))
+  positions.filter(at => @supports(verdict, patch, @commits[at]))
 }
 
 // `positions` says which of the history's commits fit the verdict.
@@ -292,7 +246,7 @@ pub fn History.judge(self, patch: Summary) -> Finding {
   claim result.positions.is_empty() == (result.verdict is :new | :unknown)
   claim every verdict: Verdict {
     if Int(verdict) < Int(result.verdict) {
-      every commit in @commits { not @supports(verdict, patch, commit) }
+      every commit in @commits { not rules.supports(self, verdict, patch, commit) }
     }
   }
 
@@ -301,24 +255,24 @@ pub fn History.judge(self, patch: Summary) -> Finding {
   // No mail is closed for a patch that isn't there, or was taken out again.
   claim if result.verdict == :applied {
     any commit in @commits {
-      commit.patch.fingerprint == patch.fingerprint and not @is_undone(commit)
+      commit.patch.fingerprint == patch.fingerprint and not rules.is_undone(self, commit)
     }
   }
 
   // Nor is one closed for a commit that's followed by its revert alone, whatever that revert holds.
   claim if @commits is [first, second] and first.id is some(id) and second.reverts.has(id) {
-    if has_patch(first.patch, patch) { result.verdict == :reverted }
+    if rules.has_patch(first.patch, patch) { result.verdict == :reverted }
   }
 
   // No patch is applied a second time because it was overlooked.
   claim if result.verdict == :new {
     not @has_refused and every commit in @commits {
-      commit.patch.fingerprint != patch.fingerprint and not has_all(commit.patch, patch)
+      commit.patch.fingerprint != patch.fingerprint and not rules.has_all_of(commit.patch, patch)
     }
   }
 
   for verdict in [Verdict.applied, :likely, :reverted, :partly] {
-    positions = @fitting(verdict, patch)
+    positions = @supporters(verdict, patch)
     if not positions.is_empty() { return Finding { verdict, positions } }
   }
 
