@@ -48,6 +48,12 @@ pub fn ModuleError.message(self) -> Text {
   }
 }
 
+// Calls the module. A broken guard is a panic, and so is a crash of the module's process. Each
+// operation's reply has a type of its own, so the caller has to take it apart.
+fn ask<Reply: Owned + Copy>(call: fn() -> Reply) -> Reply {
+  tasks.isolated(() => call()) catch _ { fail ModuleError.bad_answer }
+}
+
 pub fn of_patch(patch: [u8]) -> Answer {
   claim if succeeds {
     result.is_well_formed()
@@ -56,12 +62,7 @@ pub fn of_patch(patch: [u8]) -> Answer {
       }
   }
 
-  // A broken guard is a panic, and so is a crash of the module's process.
-  reply = tasks.isolated(() => Fingerprinter.fingerprint_patch(patch)) catch _ {
-    fail ModuleError.bad_answer
-  }
-
-  match reply {
+  match ask(() => Fingerprinter.fingerprint_patch(patch)) {
     :ok(answer) => answer
     :failed(error) => fail ModuleError.raised(error.message)
     :malformed => fail ModuleError.bad_answer
@@ -77,11 +78,7 @@ pub fn of_folder(folder: grants.Readable) -> List<Entry> {
       }
   }
 
-  reply = tasks.isolated(() => Fingerprinter.fingerprint_folder(folder)) catch _ {
-    fail ModuleError.bad_answer
-  }
-
-  match reply {
+  match ask(() => Fingerprinter.fingerprint_folder(folder)) {
     :ok(entries) => entries
     :failed(error) => fail ModuleError.raised(error.message)
     :malformed => fail ModuleError.bad_answer
@@ -96,11 +93,7 @@ pub fn changes_of(patch: [u8]) -> List<Change> {
     }
   }
 
-  reply = tasks.isolated(() => Fingerprinter.list_changes(patch)) catch _ {
-    fail ModuleError.bad_answer
-  }
-
-  match reply {
+  match ask(() => Fingerprinter.list_changes(patch)) {
     :ok(changes) => changes
     :failed(error) => fail ModuleError.raised(error.message)
     :malformed => fail ModuleError.bad_answer
