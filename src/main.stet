@@ -65,22 +65,25 @@ fn warn_of_problems(found: Survey, prefix: Str) {
   }
 }
 
-// What comes before a file's name in a warning, when there are two folders.
-fn prefix_for(folder: Str) -> Text { "{folder.trim_end_chars("/")}/" }
+// How warnings name a folder, and what they put before the names of its files. Its grant can't
+// be kept here: the limits have to trace that to a field of `Options`, so each job makes its own.
+data FolderName { path: Text, prefix: Text = "" }
 
-data Stop { outcome: Outcome, message: Text }
+// When there are two folders, a warning has to say which one a file is in.
+fn FolderName.one_of_two(folder: cli.File) -> FolderName {
+  FolderName { path: folder.text(), prefix: "{folder.text().trim_end_chars("/")}/" }
+}
+
+// Why a job ended before it had results.
+data Stop { outcome: Outcome, message: Text } where outcome is :bad_module | :bad_input
 
 // Does some work on a folder, and fails with what to tell the user if that can't be finished.
-fn reading<T>(
-  folder: Str,
-  prefix: Str,
-  work: fn() -> T fails io.Error | ModuleError | WrongFiles,
-) -> T {
+fn reading<T>(folder: FolderName, work: fn() -> T fails io.Error | ModuleError | WrongFiles) -> T {
   work() catch e {
     fail match e {
       io.Error(error) => {
         // The error's path is inside the folder.
-        path: Text = if error.path == "." { folder } else { "{prefix}{error.path}" }
+        path: Text = if error.path == "." { folder.path } else { "{folder.prefix}{error.path}" }
         Stop { outcome: :bad_input, message: "{path}: {error.reason}" }
       }
       ModuleError(error) => Stop { outcome: :bad_module, message: error.message() }
@@ -105,7 +108,13 @@ fn outcome_of(found: Survey) -> Outcome {
   if found.refused.is_empty() { :success } else { :bad_input }
 }
 
-fn run(options: Options) -> Outcome {
+fn print_results(results: Str, found: Survey) -> Outcome {
+  io.write_stdout(results) catch e { return stop(:lost_output, "the output is incomplete: {e}") }
+  outcome_of(found)
+}
+
+// The job with no history, which prints the groups of patches that share a fingerprint.
+fn group_patches(options: Options) -> Outcome {
   claim never uses Stdout except [io.write_stdout]
 
   // Nothing is printed but the report on the survey.
@@ -119,12 +128,12 @@ fn run(options: Options) -> Outcome {
 
   // Once there's a survey, it decides the exit code, unless its report couldn't be printed.
   claim after survey.of_folder(_) returned _ { io.write_stdout called }
-  claim (result == :lost_output) == (io.write_stdout failed _)
+  claim (succeeds and result == :lost_output) == (io.write_stdout failed _)
   claim every survey.of_folder(_) returned found {
-    result == :lost_output or result == outcome_of(found)
+    succeeds and (result == :lost_output or result == outcome_of(found))
   }
 
-  claim if result == :success { survey.of_folder returned _ }
+  claim if succeeds { survey.of_folder returned _ }
   claim survey.of_folder.calls.size == 1
 
   // No groups are printed until the user has been told what they leave out.
@@ -135,27 +144,18 @@ fn run(options: Options) -> Outcome {
   }
 
   // A wrong answer for a rewrite is never followed by success.
-  claim if checks.fault returned some(_) { result != :success }
+  claim if succeeds and checks.fault returned some(_) { result != :success }
 
+  folder_name = FolderName { path: options.folder.text() }
   folder = grants.readable(options.folder.path())
-  found = reading(options.folder.text(), "", () => survey.of_folder(folder)) catch e {
-    return stop(e.outcome, e.message)
-  }
-
-  warn_of_problems(found, "")
-  io.write_stdout("{groups.report(found.patches)}\n{found.checks.report()}") catch e {
-    return stop(:lost_output, "the output is incomplete: {e}")
-  }
-
-  outcome_of(found)
+  found = reading(folder_name, () => survey.of_folder(folder))
+  warn_of_problems(found, folder_name.prefix)
+  print_results("{groups.report(found.patches)}\n{found.checks.report()}", found)
 }
 
-fn compare(
-  inbox_folder: grants.Readable,
-  inbox_path: Str,
-  history_folder: grants.Readable,
-  history_path: Str,
-) -> Outcome {
+// The job with --history, which prints a verdict on each patch in the inbox.
+fn judge_patches(options: Options) -> Outcome {
+  proved require options.history is not none
   claim never uses Stdout except [io.write_stdout]
   claim io.write_stdout.calls.size <= 1
 
@@ -188,39 +188,51 @@ fn compare(
   }
 
   // The two surveys decide the exit code, and the verdicts don't.
-  claim (result == :lost_output) == (io.write_stdout failed _)
-  claim if result == :success { io.write_stdout returned _ }
+  claim (succeeds and result == :lost_output) == (io.write_stdout failed _)
+  claim if succeeds and result == :success { io.write_stdout returned _ }
   claim if io.write_stdout returned _ {
     has_failed = any survey.of_folder(_) returned found { not found.checks.failures.is_empty() }
     has_refused = any survey.of_folder(_) returned found { not found.refused.is_empty() }
-    result.exit_code == if has_failed { 1 } else if has_refused { 2 } else { 0 }
+    succeeds and result.exit_code == if has_failed { 1 } else if has_refused { 2 } else { 0 }
   }
 
   // A wrong answer for a rewrite is never followed by success.
-  claim if checks.fault returned some(_) { result != :success }
+  claim if succeeds and checks.fault returned some(_) { result != :success }
 
-  (mailed, patches) = reading(inbox_path, prefix_for(inbox_path), () => {
+  inbox_name = FolderName.one_of_two(options.folder)
+  inbox_folder = grants.readable(options.folder.path())
+  (mailed, patches) = reading(inbox_name, () => {
     found = survey.of_folder(inbox_folder)
     (found, summaries.of_inbox(inbox_folder, found))
-  }) catch e {
-    return stop(e.outcome, e.message)
-  }
+  })
 
-  (exported, history) = reading(history_path, prefix_for(history_path), () => {
+  history_argument = options.history else never
+  history_name = FolderName.one_of_two(history_argument)
+  history_folder = grants.readable(history_argument.path())
+  (exported, history) = reading(history_name, () => {
     found = survey.of_folder(history_folder)
     (found, summaries.of_history(history_folder, found))
-  }) catch e {
-    return stop(e.outcome, e.message)
-  }
+  })
 
-  warn_of_problems(mailed, prefix_for(inbox_path))
-  warn_of_problems(exported, prefix_for(history_path))
+  warn_of_problems(mailed, inbox_name.prefix)
+  warn_of_problems(exported, history_name.prefix)
   both = mailed.plus(exported)
-  io.write_stdout("{findings.report(patches, history)}\n{both.checks.report("verdicts")}") catch e {
-    return stop(:lost_output, "the output is incomplete: {e}")
-  }
+  print_results("{findings.report(patches, history)}\n{both.checks.report("verdicts")}", both)
+}
 
-  outcome_of(both)
+fn run(options: Options) -> Outcome {
+  // A job that ends decides the exit code.
+  claim every group_patches(_) returned outcome { result == outcome }
+  claim every judge_patches(_) returned outcome { result == outcome }
+
+  // One that stops early is never taken for a success, or for output that was lost.
+  claim if result == :success { io.write_stdout returned _ }
+  claim (result == :lost_output) == (io.write_stdout failed _)
+  claim if checks.fault returned some(_) { result != :success }
+
+  (if options.history is none { group_patches(options) } else { judge_patches(options) }) catch e {
+    stop(e.outcome, e.message)
+  }
 }
 
 fn main() -> u8 {
@@ -231,8 +243,5 @@ fn main() -> u8 {
     return cli.report(cli.invalid("patchprint", "the folder's path can't hold a line break"))
   }
 
-  history = options.history else return run(options).exit_code
-  inbox_folder = grants.readable(options.folder.path())
-  history_folder = grants.readable(history.path())
-  compare(inbox_folder, options.folder.text(), history_folder, history.text()).exit_code
+  run(options).exit_code
 }
