@@ -1,19 +1,9 @@
 #!/bin/sh
 # Runs the built program, $PROGRAM, on mails that git really applies, squashes and reverts.
 set -eu
-command -v git > /dev/null || { echo "git isn't installed" > "$SKIP_FILE"; exit 0; }
+. "$(dirname "$0")/helpers.sh"
 
-export GIT_CONFIG_GLOBAL=/dev/null GIT_CONFIG_SYSTEM=/dev/null
-git init -q repository
-cd repository
-git config user.name Ann
-git config user.email ann@example.org
-
-commit() {
-  git add -A
-  git commit -qm "$1"
-}
-
+enter_repository
 seq 100 > numbers
 seq 200 300 > 'with space'
 printf 'a\0b' > binary

@@ -2,8 +2,9 @@
 # Has diff and git write a patch for each change from one kind of file to another, and runs the built
 # program, $PROGRAM, on them. No two are the same edit, so each is refused or in a group of its own.
 set -eu
-command -v git > /dev/null || { echo "git isn't installed" > "$SKIP_FILE"; exit 0; }
-export GIT_CONFIG_GLOBAL=/dev/null GIT_CONFIG_SYSTEM=/dev/null LC_ALL=C
+. "$(dirname "$0")/helpers.sh"
+need_git
+export LC_ALL=C
 
 # Makes a file of kind $1 at the path $2. $3 sets its contents apart.
 make_file() {
@@ -18,7 +19,7 @@ make_file() {
     pipe) mkfifo "$2" ;;
     submodule)
       git init -q "$2"
-      git -C "$2" -c user.name=Ann -c user.email=ann@example.org commit -q --allow-empty -m "$3"
+      git -C "$2" commit -q --allow-empty -m "$3"
       ;;
   esac
 }
@@ -72,17 +73,11 @@ for old in $kinds; do
 done
 
 for folder in patches/*; do
-  code=0
-  "$PROGRAM" "$folder" > out 2> err || code=$?
   case $folder in
     # These hold all that a patch needs, so none may be refused.
-    */git--patch | */git--binary) expected_code=0 ;;
-    *) expected_code=2 ;;
+    */git--patch | */git--binary) expect_exit 0 "$PROGRAM" "$folder" ;;
+    *) expect_exit 2 "$PROGRAM" "$folder" ;;
   esac
 
-  if [ "$code" != "$expected_code" ] || ! grep -q ', 0 shared$' out; then
-    echo "$folder: exit code $code, and $(grep ' shared$' out)"
-    grep -A3 'is shared by' out || cat err
-    exit 1
-  fi
+  grep -q ', 0 shared$' out || { echo "$folder:"; grep -A3 'is shared by' out || cat err; exit 1; }
 done

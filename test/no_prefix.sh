@@ -1,20 +1,11 @@
 #!/bin/sh
 # Runs the built program, $PROGRAM, on commits that git exports with and without a/ and b/.
 set -eu
-command -v git > /dev/null || { echo "git isn't installed" > "$SKIP_FILE"; exit 0; }
+. "$(dirname "$0")/helpers.sh"
 
-export GIT_CONFIG_GLOBAL=/dev/null GIT_CONFIG_SYSTEM=/dev/null
-git init -q repository
-cd repository
-git config user.name Ann
-git config user.email ann@example.org
+enter_repository
 git commit -q --allow-empty -m 'Begin'
 git tag base
-
-commit() {
-  git add -A
-  git commit -qm "$1"
-}
 
 # Each name gets the same twelve edits, so only the names tell the commits apart.
 for name in f a/f b/f 'my own file' 'f f' 'a/f b/f' 'b/café au lait' '"f"' "$(printf 'a/\t')"; do

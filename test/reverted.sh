@@ -2,13 +2,9 @@
 # Has git commit and revert many drawn edits, and runs the built program, $PROGRAM, on their mails.
 # None of them is in the tree, so none may be `applied` or `likely`, whatever the edit was.
 set -eu
-command -v git > /dev/null || { echo "git isn't installed" > "$SKIP_FILE"; exit 0; }
+. "$(dirname "$0")/helpers.sh"
 
-export GIT_CONFIG_GLOBAL=/dev/null GIT_CONFIG_SYSTEM=/dev/null
-git init -q repository
-cd repository
-git config user.name Ann
-git config user.email ann@example.org
+enter_repository
 
 # Each edit has a file of its own. There are few different lines, so that many edits read the same
 # backwards.
@@ -35,8 +31,7 @@ BEGIN {
     write("../edited/" file)
   }
 }'
-git add -A
-git commit -qm 'Begin'
+commit 'Begin'
 git tag base
 
 for file in $(seq $edits); do
@@ -46,26 +41,26 @@ for file in $(seq $edits); do
   git diff -U1 > "../inbox/$file-short"
   git diff --histogram > "../reworded/$file-histogram"
   git diff --patience -U1 > "../reworded/$file-patience"
-  git commit -qam "Edit $file"
+  commit "Edit $file"
   git revert --no-edit HEAD > /dev/null
 done
 
 # Judges the folder $1 by the history, and expects the exit code $2 and the totals $3.
 expect_totals() {
-  code=0
-  "$PROGRAM" "../$1" --history ../history > ../out 2> ../err || code=$?
-  [ "$code" = "$2" ] && grep -q "^[0-9]* patches: $3" ../out ||
-    { echo "$1, with '$options': exit code $code, and $(grep ' patches: ' ../out)"; exit 1; }
+  expect_exit "$2" "$PROGRAM" "$1" --history history
+  grep -q "^[0-9]* patches: $3" out ||
+    { echo "$1, with '$options': $(grep ' patches: ' out)"; exit 1; }
 }
 
-mails=$(ls ../inbox | wc -l)
+cd ..
+mails=$(ls inbox | wc -l)
 for options in '' '-p -U0'; do
-  rm -rf ../history
-  git format-patch -q $options -o ../history base
+  rm -rf history
+  git -C repository format-patch -q $options -o "$PWD/history" base
   expect_totals inbox 0 "0 applied, 0 likely, $mails reverted, 0 partly, 0 new, 0 unknown"
   expect_totals reworded 0 '0 applied, 0 likely,'
 
   # A line in each edit's message gets its file refused.
-  sed -i '0,/^$/s//\nold mode 100644/' ../history/????-Edit-*
+  sed -i '0,/^$/s//\nold mode 100644/' history/????-Edit-*
   expect_totals inbox 2 '0 applied, 0 likely,'
 done
