@@ -5,9 +5,30 @@ import ./fingerprints { Fingerprinter }
 import ./runs { Files, arguments, expect_run, with_folders }
 import ./samples { context, diff, hunk, insert, louder_two, mail, shout, shout_two }
 
+const sample_inbox = embed "../testdata/inbox/"
+const sample_history = embed "../testdata/history/"
+
+fn as_text(files: [(Str, [u8])]) -> Files {
+  files.map(((name, contents)) => (copy name, contents.utf8_lossy()))
+}
+
 fn with_subject(header: Str) -> Text { shout_two.replace("Subject: [PATCH] Shout two", header) }
 
 // The verdicts, and how they're shown.
+
+test "the sample folders get the verdicts that README.md shows" with scenarios {
+  verdicts = """
+    applied: 0001-Fix-two-typos.patch: [PATCH 1/2] Fix two typos
+      0001-Mend-the-greetings.patch: [PATCH 1/3] Mend the greetings
+    reverted: 0002-Count-up-to-the-limit.patch: [PATCH 2/2] Count up to the limit
+      0002-Include-the-limit.patch: [PATCH 2/3] Include the limit
+    applied: 0003-Correct-the-spelling-of-the-greetings.patch: [PATCH] Correct the spelling of the greetings
+      0001-Mend-the-greetings.patch: [PATCH 1/3] Mend the greetings
+    3 patches: 2 applied, 0 likely, 1 reverted, 0 partly, 0 new, 0 unknown
+    """
+  stderr = "patchprint: inbox/0000-cover-letter.patch: skipped, since it has no diff\n"
+  expect_run(as_text(sample_inbox), as_text(sample_history), verdicts, [6, 6, 6, 3, 36], stderr)
+}
 
 test "a patch is applied if a commit has its fingerprint, and is otherwise new" with scenarios {
   ten = shout([10])
