@@ -136,11 +136,12 @@ class Text:
             if lines.unfinished.startswith((GIT_HEADER, b"@@")):
                 raise lines.error("the patch is cut short")
             sign = _sign_at(lines)
-            if sign and sign.kind is not FRAGMENT:
+            if sign and sign.kind in (MISSING_DIFF, MENTION):
                 self._report(sign)
 
         if not self._pending:
             return
+        # Of several kinds, the first of these gives the reason, wherever it is in the file.
         for kind in (MISSING_DIFF, FRAGMENT, MENTION):
             if kind in self._pending and (has_diffs or kind.counts_alone):
                 raise self._pending[kind]
